@@ -1,0 +1,27 @@
+# Notes
+
+## Open questions
+- **Which classes?** SPEC.md names none, and no class of EN 13201 sets all four targets on
+  illuminance. So the layout file gives its class's four targets and spacing limit, and none is
+  built in.
+- **"Exactly one pixel for each grid point", and also a legend?** We take it to be about the map:
+  each point is one square of `scale` by `scale` pixels, and the legend goes below. With
+  `--no-legend`, the image is the map and nothing else.
+- **Whose horizontal?** We take "its horizontal" to be the luminaire's own, which tilts with it:
+  gamma of 90 degrees or more.
+- **Rotation about what?** About the vertical, which EN 13201 calls orientation. A luminaire can't
+  be rolled about its arm.
+- **What if the lanes don't fill the carriageway?** They're centred on it. The strips at the edges
+  get no grid points, and the report says so.
+
+## Rules that must always hold
+1. I'm told that a target is met only if my layout meets it, and that the class is met only if all
+   four are.
+2. Every lane has three points across it. Along the road there are the fewest points that keep the
+   spacing within the class's limit, and never fewer than ten.
+3. A luminaire adds nothing at or above its own horizontal, and no illuminance is negative.
+4. An intensity between my table's entries lies between the entries around it.
+5. The map has exactly one square for each grid point, at the scale that I asked for.
+6. A point has the legend's colour for its illuminance, and more light never gets a lower band.
+
+## Other rules
