@@ -25,3 +25,4 @@
 6. A point has the legend's colour for its illuminance, and more light never gets a lower band.
 
 ## Other rules
+- Lengths are whole millimetres, up to 1,000 km. A finer one is refused, and not rounded.

@@ -1,0 +1,43 @@
+import json
+
+fn one_lane(length: Length) -> Road { Road { carriageway_width: 3, lane_widths: [3], length } }
+
+test "a short road still has ten columns" {
+  expect one_lane(0.001).column_count(3) == 10
+  expect one_lane(30).column_count(3) == 10
+}
+
+test "a column is added only once the spacing would be over the limit" {
+  expect one_lane(30.001).column_count(3) == 11
+  expect one_lane(36.3).column_count(3.3) == 11
+  expect one_lane(7.7).column_count(0.7) == 11  // As floats, 7.7 / 0.7 is a little over 11.
+  expect one_lane(1_000_000).column_count(0.001) == 1_000_000_000
+}
+
+test "columns start half a spacing in" {
+  expect one_lane(20).column_positions(3) == [1.0, 3.0, 5.0, 7.0, 9.0, 11.0, 13.0, 15.0, 17.0, 19.0]
+}
+
+test "each lane has three rows, whatever its width" {
+  road = Road { carriageway_width: 9, lane_widths: [3, 6], length: 30 }
+  expect road.row_positions() == [0.5, 1.5, 2.5, 4.0, 6.0, 8.0]
+}
+
+test "lanes that don't fill the carriageway are centred on it" {
+  road = Road { carriageway_width: 4.5, lane_widths: [3], length: 30 }
+  expect road.edge_strip() == 0.75
+  expect road.row_positions() == [1.25, 2.25, 3.25]
+}
+
+fn read_road(width: Str, lanes: Str) -> Road {
+  json.decode<Road>(
+    `{"length": 30, "carriageway_width": ` + width + `, "lane_widths": ` + lanes + "}"
+  )
+}
+
+test "the lanes have to fit in the carriageway" {
+  expect read_road("3.3", "[1.1, 2.2]").edge_strip() == 0.0  // As floats, their sum is over 3.3.
+  expect read_road("3.3", "[1.1, 2.201]") fails json.Error { .. }
+  expect read_road("3.3", "[]") fails json.Error { path: "lane_widths", .. }
+  expect read_road("3.3", "[0]") fails json.Error { path: "lane_widths[0]", .. }
+}
