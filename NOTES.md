@@ -26,3 +26,6 @@
 
 ## Other rules
 - Lengths are whole millimetres, up to 1,000 km. A finer one is refused, and not rounded.
+- An intensity is at most 1e12 candela, and is interpolated linearly in C and in gamma.
+- A table that leaves out some downward direction is refused. No symmetry is guessed, except that
+  one plane alone is the same all round.

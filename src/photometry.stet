@@ -1,0 +1,102 @@
+// A luminaire type's intensity table, and looking up a direction in it.
+import json { Json }
+
+// The limit is far above any real lamp, and keeps every sum of illuminances finite.
+pub type Candela = F64 where 0.0 <= it <= 1e12, "must be from 0 to 1e12 candela"
+pub type CAngle = F64 where 0.0 <= it <= 360.0, "must be from 0 to 360 degrees"
+pub type Gamma = F64 where 0.0 <= it <= 180.0, "must be from 0 to 180 degrees"
+pub type DownwardGamma = F64 where 0.0 <= it <= 90.0
+
+// `candela` has a row for each C angle, with an entry for each gamma angle. The table has to cover
+// every downward direction, so that no intensity is ever extrapolated.
+pub data IntensityTable {
+  c_angles: List<CAngle>,
+  gamma_angles: List<Gamma>,
+  candela: List<List<Candela>>,
+}
+  where rises_from_zero(c_angles), "c_angles must start at 0 and rise",
+    c_angles.size == 1 or c_angles[c_angles.size - 1] > 180.0,
+    "c_angles must go right round, past 180, or be just [0] for a light that's the same all round",
+    rises_from_zero(gamma_angles), "gamma_angles must start at 0 and rise",
+    gamma_angles[gamma_angles.size - 1] >= 90.0, "gamma_angles must reach 90",
+    candela.size == c_angles.size, "candela needs one row for each C angle",
+    every row in candela { row.size == gamma_angles.size },
+    "each row of candela needs one entry for each gamma angle"
+
+pub IntensityTable is Json
+
+fn rises_from_zero(angles: [F64]) -> Bool {
+  angles.size > 0 and angles[0] == 0.0 and every i in 1..angles.size { angles[i - 1] < angles[i] }
+}
+
+// The two neighbouring entries on either side of an angle, and how far it is from one to the other.
+data Span { from: Size, to: Size, fraction: F64 }
+
+// Whether the direction is in the cell that runs from this plane and cone to the next of each.
+spec fn IntensityTable.surrounds(self, plane: Int, cone: Int, c: F64, gamma: F64) -> Bool {
+  0 <= plane < @c_angles.size
+    and 0 <= cone < @gamma_angles.size - 1
+    and @c_angles[plane] <= c
+    and (plane == @c_angles.size - 1 or c < @c_angles[plane + 1])
+    and @gamma_angles[cone] <= gamma <= @gamma_angles[cone + 1]
+}
+
+spec fn IntensityTable.is_between_corners(self, plane: Int, cone: Int, value: F64) -> Bool {
+  require 0 <= plane < @c_angles.size, 0 <= cone < @gamma_angles.size - 1
+
+  first = @candela[plane]
+  second = @candela[if plane == @c_angles.size - 1 { 0 } else { plane + 1 }]
+  (a, b, c, d) = (first[cone], first[cone + 1], second[cone], second[cone + 1])
+  (a <= value or b <= value or c <= value or d <= value)
+    and (value <= a or value <= b or value <= c or value <= d)
+}
+
+// Interpolates linearly in both angles.
+pub fn IntensityTable.intensity(self, c: CAngle, gamma: DownwardGamma) -> Candela {
+  claim any plane in 0..@c_angles.size {
+    any cone in 0..@gamma_angles.size - 1 {
+      @surrounds(plane, cone, c, gamma) and @is_between_corners(plane, cone, result)
+    }
+  }
+
+  planes = @c_span(c)
+  cones = @gamma_span(gamma)
+  first = @candela[planes.from]
+  second = @candela[planes.to]
+  intensity = blend(
+    blend(first[cones.from], first[cones.to], cones.fraction),
+    blend(second[cones.from], second[cones.to], cones.fraction),
+    planes.fraction,
+  )
+
+  prove @surrounds(planes.from, cones.from, c, gamma)
+  prove @is_between_corners(planes.from, cones.from, intensity)
+  intensity
+}
+
+// After the last plane comes the first one again, at 360 degrees.
+fn IntensityTable.c_span(self, c: CAngle) -> Span {
+  from = @c_angles.partition_point(angle => angle <= c) - 1
+  if from + 1 < @c_angles.size {
+    Span { from, to: from + 1, fraction: fraction_between(@c_angles[from], @c_angles[from + 1], c) }
+  } else {
+    Span { from, to: 0, fraction: fraction_between(@c_angles[from], 360.0, c) }
+  }
+}
+
+fn IntensityTable.gamma_span(self, gamma: DownwardGamma) -> Span {
+  to = max(1, @gamma_angles.partition_point(angle => angle < gamma))
+  fraction = fraction_between(@gamma_angles[to - 1], @gamma_angles[to], gamma)
+  Span { from: to - 1, to, fraction }
+}
+
+fn fraction_between(low: F64, high: F64, angle: F64) -> F64 {
+  if angle == low { 0.0 } else { (angle - low) / (high - low) }
+}
+
+fn blend(from: Candela, to: Candela, fraction: F64) -> Candela {
+  claim from <= result <= to or to <= result <= from
+
+  // Rounding alone can take the sum just outside its two ends.
+  (from * (1.0 - fraction) + to * fraction).clamp(min(from, to), max(from, to))
+}

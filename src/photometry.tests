@@ -1,0 +1,76 @@
+import json
+
+fn four_planes() -> IntensityTable {
+  IntensityTable {
+    c_angles: [0.0, 90.0, 180.0, 270.0],
+    gamma_angles: [0.0, 60.0, 90.0],
+    candela: [[100.0, 400.0, 0.0], [100.0, 800.0, 40.0], [100.0, 300.0, 0.0], [100.0, 50.0, 8.0]],
+  }
+}
+
+test "an entry's own angles give that entry" {
+  lamp = four_planes()
+  for plane, c in lamp.c_angles {
+    for cone, gamma in lamp.gamma_angles {
+      expect lamp.intensity(c, gamma) == lamp.candela[plane][cone]
+    }
+  }
+}
+
+test "between entries, the intensity is linear in each angle" {
+  expect four_planes().intensity(0.0, 15.0) == 175.0
+  expect four_planes().intensity(22.5, 60.0) == 500.0
+  expect four_planes().intensity(45.0, 75.0) == 310.0
+}
+
+test "past the last plane, the table wraps round to the first" {
+  expect four_planes().intensity(315.0, 60.0) == 225.0
+  expect four_planes().intensity(360.0, 60.0) == 400.0
+}
+
+test "a table may have its own plane at 360 degrees" {
+  lamp = IntensityTable {
+    c_angles: [0.0, 180.0, 360.0],
+    gamma_angles: [0.0, 90.0],
+    candela: [[10.0, 10.0], [30.0, 30.0], [10.0, 10.0]],
+  }
+
+  expect lamp.intensity(270.0, 45.0) == 20.0
+  expect lamp.intensity(360.0, 45.0) == 10.0
+}
+
+test "one plane is the same all round" (c: CAngle) {
+  lamp = IntensityTable { c_angles: [0.0], gamma_angles: [0.0, 180.0], candela: [[90.0, 10.0]] }
+  expect lamp.intensity(c, 45.0) == 70.0
+}
+
+test "equal entries give exactly that intensity" (level: Candela, c: CAngle, gamma: DownwardGamma) {
+  lamp = IntensityTable {
+    c_angles: [0.0, 200.0],
+    gamma_angles: [0.0, 97.0],
+    candela: [[level, level], [level, level]],
+  }
+
+  expect lamp.intensity(c, gamma) == level
+}
+
+// Returns why a table is refused, or "" if it's accepted.
+fn refusal(c_angles: Str, gamma_angles: Str, candela: Str) -> Text {
+  text = "\{\"c_angles\": {c_angles}, \"gamma_angles\": {gamma_angles}, \"candela\": {candela}}"
+  _ = json.decode<IntensityTable>(text) catch e { return "{e}" }
+  ""
+}
+
+test "a table with a gap, or out of order, is refused" {
+  expect refusal("[0]", "[0, 90]", "[[1, 2]]") == ""
+  expect refusal("[]", "[0, 90]", "[]").contains("c_angles must start at 0 and rise")
+  expect refusal("[90, 270]", "[0, 90]", "[[1, 2], [1, 2]]").contains("c_angles must start at 0")
+  expect refusal("[0, 180]", "[0, 90]", "[[1, 2], [1, 2]]").contains("must go right round")
+  expect refusal("[0]", "[]", "[[]]").contains("gamma_angles must start at 0 and rise")
+  expect refusal("[0]", "[0, 90, 90]", "[[1, 2, 3]]").contains("must start at 0 and rise")
+  expect refusal("[0]", "[0, 85]", "[[1, 2]]").contains("must reach 90")
+  expect refusal("[0, 270]", "[0, 90]", "[[1, 2]]").contains("one row for each C angle")
+  expect refusal("[0]", "[0, 90]", "[[1]]").contains("one entry for each gamma angle")
+  expect refusal("[0]", "[0, 90]", "[[1, -2]]").contains("must be from 0 to 1e12 candela")
+  expect refusal("[0]", "[0, 181]", "[[1, 2]]").contains("must be from 0 to 180 degrees")
+}
