@@ -29,3 +29,4 @@
 - An intensity is at most 1e12 candela, and is interpolated linearly in C and in gamma.
 - A table that leaves out some downward direction is refused. No symmetry is guessed, except that
   one plane alone is the same all round.
+- A direction less than a billionth of a degree below a luminaire's horizontal counts as at it.
