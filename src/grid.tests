@@ -1,0 +1,79 @@
+import math { pi }
+import ./luminaire { Luminaire }
+import ./photometry { IntensityTable }
+import ./road { Road }
+import ./samples { one_lamp }
+
+test "the point under a lamp gets its intensity over the height squared, less maintenance" {
+  grid = Grid.compute(Layout.parse(one_lamp))
+  expect (grid.rows.size, grid.column_count()) == (3, 10)
+  expect grid.rows[1][0] == 8.0
+}
+
+test "a road with no luminaires is dark" {
+  grid = Grid.compute(Layout { ..Layout.parse(one_lamp), luminaires: [] })
+  expect grid.rows.all(row => row.all(lux => lux == 0.0))
+}
+
+// The model's two types of luminaire. Each is a formula that a table can hold exactly, and no two
+// sides of either are alike.
+table Kind | power: F64 {
+  weak     | 1.0
+  strong   | 7.0
+}
+
+fn model_candela(kind: Kind, c: F64, gamma: F64) -> F64 {
+  kind.power * (100.0 + min(c, 3.0 * (360.0 - c))) * gamma
+}
+
+fn table_for(kind: Kind) -> IntensityTable {
+  c_angles: List<photometry.CAngle> = [0.0, 40.0, 135.0, 270.0, 300.0]
+  gamma_angles: List<photometry.Gamma> = [0.0, 10.0, 55.0, 100.0, 180.0]
+  candela = c_angles.map(c => gamma_angles.map(g => photometry.Candela(model_candela(kind, c, g))))
+  IntensityTable { c_angles, gamma_angles, candela }
+}
+
+type Place = Int where -20 <= it <= 50
+type Height = Int where 1 <= it <= 15
+type Degrees = Int where -180 <= it <= 180
+data Pole { kind: Kind, x: Place, y: Place, height: Height, tilt: Degrees, rotation: Degrees }
+
+// Plain trigonometry, which shares nothing with the program's matrices.
+fn model_lux(pole: Pole, x: F64, y: F64) -> F64 {
+  (dx, dy, height) = (x - F64(pole.x), y - F64(pole.y), F64(pole.height))
+  (tilt, rotation) = (F64(pole.tilt) * pi / 180.0, F64(pole.rotation) * pi / 180.0)
+  sideways = dx * rotation.cos() + dy * rotation.sin()
+  ahead = dy * rotation.cos() - dx * rotation.sin()
+  forward = ahead * tilt.cos() - height * tilt.sin()
+  down = ahead * tilt.sin() + height * tilt.cos()
+  if down < 1e-11 { return 0.0 }
+
+  c = (forward.atan2(sideways) * 180.0 / pi).floor_mod(360.0)
+  gamma = (sideways.hypot(forward) / down).atan() * 180.0 / pi
+  model_candela(pole.kind, c, gamma) * height / (dx * dx + dy * dy + height * height).pow(1.5)
+}
+
+test "every point matches a plain model" (poles: List<Pole>) {
+  layout = Layout {
+    ..Layout.parse(one_lamp),
+    road: Road { carriageway_width: 10, lane_widths: [3, 6], length: 33 },
+    types: Map.of(Kind.all, kind => (Text(kind.name), table_for(kind))),
+    luminaires: poles.map(pole => Luminaire {
+      type_name: pole.kind.name,
+      x: F64(pole.x),
+      y: F64(pole.y),
+      height: road.Metres(pole.height),
+      tilt: F64(pole.tilt),
+      rotation: F64(pole.rotation),
+    }),
+  }
+
+  grid = Grid.compute(layout)
+  expect (grid.rows.size, grid.column_count()) == (6, 11)
+  for row, y in [1.0, 2.0, 3.0, 4.5, 6.5, 8.5] {
+    for column in 0..11 {
+      expected = 0.8 * poles.sum(pole => model_lux(pole, 1.5 + 3.0 * F64(column), y))
+      expect (grid.rows[row][column] - expected).abs() <= 1e-9 * (1.0 + expected)
+    }
+  }
+}
