@@ -30,3 +30,4 @@
 - A table that leaves out some downward direction is refused. No symmetry is guessed, except that
   one plane alone is the same all round.
 - A direction less than a billionth of a degree below a luminaire's horizontal counts as at it.
+- Where there's no light at all, on the road or along a lane's centre line, uniformity is 0.
