@@ -31,3 +31,5 @@
   one plane alone is the same all round.
 - A direction less than a billionth of a degree below a luminaire's horizontal counts as at it.
 - Where there's no light at all, on the road or along a lane's centre line, uniformity is 0.
+- A figure is compared with its target unrounded. It's printed rounded down, to two places or to as
+  many as its target has, so that a miss never looks like a pass.

@@ -5,7 +5,7 @@ import ./photometry { IntensityTable }
 import ./road { Length, Road }
 
 pub type MaintenanceFactor = F64 where 0.0 < it <= 1.0, "must be above 0 and at most 1"
-pub type LuxTarget = F64 where it >= 0.0, "can't be negative"
+pub type LuxTarget = F64 where it >= 0.0 and it.is_finite(), "can't be negative"
 pub type RatioTarget = F64 where 0.0 <= it <= 1.0, "must be from 0 to 1"
 
 // No target has a default, so that one that's left out by mistake can't be reported as met.

@@ -1,0 +1,41 @@
+import ./layout { LuxTarget }
+import ./samples { one_lamp }
+
+fn report_on(source: Str) -> Text {
+  sample = Layout.parse(source)
+  points = Grid.compute(sample)
+  text(sample, points, Figures.of(points))
+}
+
+test "numbers are rounded down" {
+  expect rounded_down(0.29, 2) == "0.29"
+  expect rounded_down(0.3999999, 2) == "0.39"
+  expect rounded_down(20.0, 2) == "20.00"
+  expect rounded_down(1e-30, 2) == "0.00"
+}
+
+test "a target keeps all of its digits" {
+  expect comparison_line(Comparison { measure: :overall_uniformity, value: 0.3339, target: 0.333 })
+    == "Overall uniformity      0.333      0.333     met"
+}
+
+test "the printed numbers never contradict the verdict" (target: LuxTarget, other: LuxTarget) {
+  for value in [F64(target), target.nextafter(0.0), target.nextafter(1e300), F64(other)] {
+    line = comparison_line(Comparison { measure: :minimum, value, target })
+    [shown_value, shown_target] =
+      line.words().filter_map(word => word.to_float()) else panic("a line has two numbers")
+    expect (shown_value >= shown_target) == (value >= target)
+    expect line.ends_with("NOT MET") == (value < target)
+  }
+}
+
+test "a strip that's in no lane is pointed out" {
+  expect not report_on(one_lamp).contains("Not studied")
+  expect report_on(one_lamp.replace(`"carriageway_width": 3`, `"carriageway_width": 3.5`))
+    .contains("\nNot studied: 0.25 m at each edge, which is in no lane\n")
+}
+
+test "a class's name can't add lines to the report" {
+  forged = report_on(one_lamp.replace(`"Lane"`, `"A\nClass B"`))
+  expect forged.lines().size == report_on(one_lamp).lines().size
+}
