@@ -33,3 +33,5 @@
 - Where there's no light at all, on the road or along a lane's centre line, uniformity is 0.
 - A figure is compared with its target unrounded. It's printed rounded down, to two places or to as
   many as its target has, so that a miss never looks like a pass.
+- The image is saved whole or not at all, even when the class is missed, and never over the layout.
+  If it can't be saved, no report is printed.

@@ -4,16 +4,20 @@ import io
 import system
 import ./assessment { Figures }
 import ./grid { Grid }
+import ./heat_map { HeatMap, Scale }
 import ./layout { Layout }
+import ./picture
 import ./report
 
-// Reports whether a layout of street lights meets its road's lighting class. Exits with 0 if it
-// does, and with 1 if it doesn't.
+// Draws the light that a layout of luminaires puts on a road, and reports whether it meets the
+// road's lighting class. Exits with 0 if it does, and with 1 if it doesn't.
 data Options {
-  layout: cli.File,  // a JSON file with the road, the class, the luminaires and their tables
+  layout: cli.File,   // a JSON file with the road, the class, the luminaires and their tables
+  out: cli.File,      // where to save the PPM image
+  scale: Scale = 32,  // draw each grid point as N by N pixels
 }
 
-Options is cli.Cli { layout as "LAYOUT" }
+Options is cli.Cli { layout as "LAYOUT", out as "-o --out", scale as "-s --scale" }
 
 // Each holds the message for the user.
 type Failure = bad_input(Text) | write_failed(Text)
@@ -23,10 +27,25 @@ fn read_layout(file: cli.File) -> Layout {
   Layout.parse(source) catch e { fail Failure.bad_input("{file.text()}: {e}") }
 }
 
+fn save_image(options: Options, map: HeatMap) {
+  path = options.out.path()
+  {
+    if io.is_same_file(path, options.layout.path()) {
+      fail Failure.bad_input("--out would overwrite the layout")
+    }
+
+    io.save_with(path, add => picture.write_ppm(map, add))
+  } catch io.Error(e) {
+    fail Failure.write_failed("the image wasn't saved: {e}")
+  }
+}
+
 // Returns whether the class is met.
 fn run(options: Options) -> Bool {
   layout = read_layout(options.layout)
   grid = Grid.compute(layout)
+  save_image(options, HeatMap { grid, scale: options.scale })
+
   figures = Figures.of(grid)
   io.with_stdout(add => add(report.text(layout, grid, figures))) catch e {
     fail Failure.write_failed("the report is incomplete: {e}")

@@ -1,5 +1,8 @@
 // These tests run the real main on a simulated machine.
-import server/scenarios { CommandResult, run_command, start_command, write_file }
+import server/scenarios {
+  CommandResult, check_all_or_nothing, read_file, read_file_bytes, run_command, start_command,
+  write_file,
+}
 import ./samples { one_lamp }
 
 fn with_tool(scene: fn()) {
@@ -22,7 +25,7 @@ const one_lamp_report = """
 
 test "a layout that meets its class exits with 0" with scenarios {
   with_tool(() => {
-    expect run_command("lane.json") == CommandResult { stdout: one_lamp_report }
+    expect run_command("lane.json -o out.ppm") == CommandResult { stdout: one_lamp_report }
   })
 }
 
@@ -32,18 +35,52 @@ test "a layout that misses a target says which, and exits with 1" with scenarios
     stdout = one_lamp_report
       .replace("5.00 lx  met", "7.50 lx  NOT MET")
       .replace("Lane: met", "Lane: NOT MET")
-    expect run_command("dim.json") == CommandResult { exit_code: 1, stdout }
+    expect run_command("dim.json -o out.ppm") == CommandResult { exit_code: 1, stdout }
+    expect read_file_bytes("out.ppm") is not none
   })
 }
 
 test "a layout that can't be used exits with 2, and gets no report" with scenarios {
   with_tool(() => {
-    expect run_command("x")
+    expect run_command("x -o out.ppm")
       == CommandResult { exit_code: 2, stderr: "aiming: \"x\": no such file or folder\n" }
 
     write_file("bad.json", one_lamp.replace("0.8", "80"))
     stderr = "aiming: bad.json: \"maintenance_factor\": must be above 0 and at most 1\n"
-    expect run_command("bad.json") == CommandResult { exit_code: 2, stderr }
+    expect run_command("bad.json -o out.ppm") == CommandResult { exit_code: 2, stderr }
+    expect read_file_bytes("out.ppm") is none
+  })
+}
+
+test "the image is saved at the scale that's asked for" with scenarios {
+  with_tool(() => {
+    expect run_command("lane.json -o out.ppm --scale 2").exit_code == 0
+    image = read_file_bytes("out.ppm") else panic("there's no image")
+    pixels = image.strip_prefix("P6\n20 6\n255\n") else panic("the header is wrong")
+    expect pixels.size == 20 * 6 * 3
+    expect run_command("lane.json -o out.ppm --scale 0").exit_code == 2
+  })
+}
+
+test "the image never replaces the layout" with scenarios {
+  with_tool(() => {
+    expect run_command("lane.json -o ./lane.json")
+      == CommandResult { exit_code: 2, stderr: "aiming: --out would overwrite the layout\n" }
+    expect read_file("lane.json") == one_lamp
+  })
+}
+
+test "an image that can't be saved exits with 3" with scenarios {
+  with_tool(() => {
+    stderr = "aiming: the image wasn't saved: \"no/out.ppm\": no such file or folder\n"
+    expect run_command("lane.json -o no/out.ppm") == CommandResult { exit_code: 3, stderr }
+  })
+}
+
+test "whatever fails, the image is the old one or the new one" with scenarios {
+  with_tool(() => {
+    write_file("out.ppm", "an older image")
+    check_all_or_nothing("lane.json -o out.ppm --scale 1")
   })
 }
 
@@ -59,7 +96,7 @@ test "a damaged layout is refused or assessed, and never panics" (position: u16,
 
 test "a reader that goes away ends the tool with 141" with scenarios {
   with_tool(() => {
-    process = start_command("lane.json")
+    process = start_command("lane.json -o out.ppm")
     process.close_output()
     expect process.wait_for_exit(1m) == 141
   })

@@ -30,10 +30,11 @@ cat > lane.json <<'JSON'
   "types": {"globe": {"c_angles": [0], "gamma_angles": [0, 90], "candela": [[1000, 1000]]}}
 }
 JSON
-expect_exit 0 "$PROGRAM" lane.json
+expect_exit 0 "$PROGRAM" lane.json -o lane.ppm
 expect_text out 'Class Lane: met'
+expect_text lane.ppm P6
 
-expect_exit 2 "$PROGRAM" missing
+expect_exit 2 "$PROGRAM" missing -o lane.ppm
 expect_text err 'no such file or folder'
 
 expect_exit 0 "$PROGRAM" --help
