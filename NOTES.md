@@ -35,3 +35,5 @@
   many as its target has, so that a miss never looks like a pass.
 - The image is saved whole or not at all, even when the class is missed, and never over the layout.
   If it can't be saved, no report is printed.
+- With a legend, the map starts 16 pixels from the image's top and left. The legend is the same size
+  at every scale. A point exactly on one of its steps is in the band above.

@@ -11,7 +11,7 @@ pub table glyph(character: u8) -> [Str; 5]? {
   '4'  => ["#.#", "#.#", "###", "..#", "..#"]
   '5'  => ["###", "#..", "###", "..#", "###"]
   '6'  => ["###", "#..", "###", "#.#", "###"]
-  '7'  => ["###", "..#", "..#", "..#", "..#"]
+  '7'  => ["###", "..#", ".#.", ".#.", ".#."]
   '8'  => ["###", "#.#", "###", "#.#", "###"]
   '9'  => ["###", "#.#", "###", "..#", "###"]
   '.'  => [".", ".", ".", ".", "#"]

@@ -6,7 +6,8 @@ import ./assessment { Figures }
 import ./grid { Grid }
 import ./heat_map { HeatMap, Scale }
 import ./layout { Layout }
-import ./picture
+import ./legend { Legend }
+import ./picture { Picture }
 import ./report
 
 // Draws the light that a layout of luminaires puts on a road, and reports whether it meets the
@@ -15,6 +16,7 @@ data Options {
   layout: cli.File,   // a JSON file with the road, the class, the luminaires and their tables
   out: cli.File,      // where to save the PPM image
   scale: Scale = 32,  // draw each grid point as N by N pixels
+  no_legend: Bool,    // save just the map, with no legend or margin
 }
 
 Options is cli.Cli { layout as "LAYOUT", out as "-o --out", scale as "-s --scale" }
@@ -27,14 +29,19 @@ fn read_layout(file: cli.File) -> Layout {
   Layout.parse(source) catch e { fail Failure.bad_input("{file.text()}: {e}") }
 }
 
-fn save_image(options: Options, map: HeatMap) {
+fn save_image(options: Options, grid: Grid) {
+  picture = Picture {
+    map: HeatMap { grid, scale: options.scale },
+    legend: if options.no_legend { none } else { Legend.new() },
+  }
+
   path = options.out.path()
   {
     if io.is_same_file(path, options.layout.path()) {
       fail Failure.bad_input("--out would overwrite the layout")
     }
 
-    io.save_with(path, add => picture.write_ppm(map, add))
+    io.save_with(path, add => picture.write_ppm(add))
   } catch io.Error(e) {
     fail Failure.write_failed("the image wasn't saved: {e}")
   }
@@ -44,7 +51,7 @@ fn save_image(options: Options, map: HeatMap) {
 fn run(options: Options) -> Bool {
   layout = read_layout(options.layout)
   grid = Grid.compute(layout)
-  save_image(options, HeatMap { grid, scale: options.scale })
+  save_image(options, grid)
 
   figures = Figures.of(grid)
   io.with_stdout(add => add(report.text(layout, grid, figures))) catch e {

@@ -54,10 +54,11 @@ test "a layout that can't be used exits with 2, and gets no report" with scenari
 
 test "the image is saved at the scale that's asked for" with scenarios {
   with_tool(() => {
-    expect run_command("lane.json -o out.ppm --scale 2").exit_code == 0
+    (flag, width, height) = each(("", 618, 88), (" --no-legend", 20, 6))
+    expect run_command("lane.json -o out.ppm --scale 2{flag}").exit_code == 0
     image = read_file_bytes("out.ppm") else panic("there's no image")
-    pixels = image.strip_prefix("P6\n20 6\n255\n") else panic("the header is wrong")
-    expect pixels.size == 20 * 6 * 3
+    pixels = image.strip_prefix("P6\n{width} {height}\n255\n") else panic("the header is wrong")
+    expect pixels.size == width * height * 3
     expect run_command("lane.json -o out.ppm --scale 0").exit_code == 2
   })
 }
@@ -80,7 +81,7 @@ test "an image that can't be saved exits with 3" with scenarios {
 test "whatever fails, the image is the old one or the new one" with scenarios {
   with_tool(() => {
     write_file("out.ppm", "an older image")
-    check_all_or_nothing("lane.json -o out.ppm --scale 1")
+    check_all_or_nothing("lane.json -o out.ppm --scale 1 --no-legend")
   })
 }
 

@@ -1,9 +1,9 @@
 import ./bands { colour_of }
 import ./grid { Grid }
 
-fn ppm_of(map: HeatMap) -> List<u8> {
+fn ppm_of(picture: Picture) -> List<u8> {
   var bytes = List<u8>()
-  write_ppm(map, piece => bytes.extend(piece))
+  picture.write_ppm(piece => bytes.extend(piece))
   bytes
 }
 
@@ -22,5 +22,20 @@ test "each point is a square, and the first row is at the bottom" {
   }
 
   points = six_points()
-  expect ppm_of(HeatMap { grid: points, scale }) == expected
+  expect ppm_of(Picture { map: HeatMap { grid: points, scale }, legend: none }) == expected
+}
+
+test "the legend is whole and below the map, whichever is wider" {
+  (scale, width, height) = each((1, 618, 85), (300, 632, 982))
+  points = six_points()
+  key = Legend.new()
+  picture = Picture { map: HeatMap { grid: points, scale }, legend: Legend.new() }
+  expect (picture.width(), picture.height()) == (width, height)
+  expect picture.pixel(15, 16) == legend.background
+  expect picture.pixel(16, 16) == colour_of(4)
+  for y in 0..legend.height {
+    for x in 0..legend.width {
+      expect picture.pixel(16 + x, 32 + 3 * scale + y) == key.pixel(x, y)
+    }
+  }
 }
