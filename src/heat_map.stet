@@ -22,7 +22,7 @@ pub fn HeatMap.pixel(self, x: Int, y: Int) -> Colour {
 pub proof fn each_point_is_one_square(map: HeatMap, row: Int, column: Int, right: Int, down: Int) {
   require 0 <= row < map.grid.rows.size, 0 <= column < map.grid.rows[row].size
   require 0 <= right < map.scale, 0 <= down < map.scale
-  require map.width() > 0, map.height() > 0
+  require map.width() > 0, map.height() > 0  // This tells the prover that both fit in an Int.
 
   claim map.width() == map.grid.rows[row].size * map.scale
   claim map.height() == map.grid.rows.size * map.scale

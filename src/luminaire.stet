@@ -2,7 +2,7 @@
 import json { Json }
 import vectors { Vec3, vec3 }
 import extra/space { Mat3 }
-import ./photometry { CAngle, IntensityTable }
+import ./photometry { CAngle, Candela, IntensityTable }
 import ./road { Length }
 
 pub type Lux = F64 where it >= 0.0
@@ -48,9 +48,16 @@ pub fn Aimed.illuminance(self, intensities: IntensityTable, x: F64, y: F64) -> L
   Direction { c, gamma } = @direction_to(x, y)
   if gamma >= 90.0 - horizontal_tolerance { return 0.0 }
 
-  // The inverse square law, times the cosine of the angle at which the light meets the road.
-  distance = @ray_to(x, y).length()
-  intensities.intensity(c, gamma) / (distance * distance) * (@position.z / distance)
+  light_on_road(intensities.intensity(c, gamma), @position.z, @ray_to(x, y).length())
+}
+
+// The inverse square law, times the cosine of the angle at which the light meets the road.
+fn light_on_road(intensity: Candela, height: F64, distance: F64) -> F64 {
+  require height > 0.0, distance > 0.0
+
+  claim not (result < 0.0)
+
+  intensity / (distance * distance) * (height / distance)
 }
 
 // A direction in the luminaire's own angles, in degrees.
