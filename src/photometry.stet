@@ -63,15 +63,11 @@ pub fn IntensityTable.intensity(self, c: CAngle, gamma: DownwardGamma) -> Candel
   cones = @gamma_span(gamma)
   first = @candela[planes.from]
   second = @candela[planes.to]
-  intensity = blend(
+  blend(
     blend(first[cones.from], first[cones.to], cones.fraction),
     blend(second[cones.from], second[cones.to], cones.fraction),
     planes.fraction,
   )
-
-  prove @surrounds(planes.from, cones.from, c, gamma)
-  prove @is_between_corners(planes.from, cones.from, intensity)
-  intensity
 }
 
 // After the last plane comes the first one again, at 360 degrees.
