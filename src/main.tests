@@ -29,6 +29,21 @@ test "a layout that meets its class exits with 0" with scenarios {
   })
 }
 
+const readme: [u8] = embed "../README.md"
+const high_street: [u8] = embed "../examples/high-street.json"
+
+test "README.md's example prints the report that's shown there" with scenarios {
+  page = readme.utf8() else panic("README.md is text")
+  arguments = page.lines().filter_map(line => line.strip_prefix("    tmp/aiming ")).first()
+    else panic("README.md shows a command")
+  stdout = page.split_text("```\n").get(1) else panic("README.md shows a report")
+  with_tool(() => {
+    write_file("examples/high-street.json", high_street)
+    write_file("tmp/aiming", "")  // The build leaves this, and so makes the folder.
+    expect run_command(arguments) == CommandResult { stdout }
+  })
+}
+
 test "a layout that misses a target says which, and exits with 1" with scenarios {
   with_tool(() => {
     write_file("dim.json", one_lamp.replace(`"average": 5`, `"average": 7.5`))
