@@ -12,6 +12,13 @@ pub table Measure       | label: Str              | is_ratio: Bool {
 
 pub data Figures { average: F64, minimum: F64, overall_uniformity: F64, lengthwise_uniformity: F64 }
 
+// What the claims mean by a uniformity. These share no helper with the code that they judge.
+spec fn ratio(lux: F64, reference: F64) -> F64 {
+  if reference == 0.0 { 0.0 } else { lux / reference }
+}
+
+spec fn evenness(line: [F64]) -> F64 { ratio(line.min() else 0.0, line.max() else 0.0) }
+
 pub fn Figures.of(grid: Grid) -> Figures {
   // No point is darker than the minimum, and some point is that dark.
   claim every row in grid.rows {
@@ -22,12 +29,26 @@ pub fn Figures.of(grid: Grid) -> Figures {
     any lux in row { lux == result.minimum }
   }
 
+  // Every point counts, and counts equally.
+  claim identical(
+    result.average,
+    grid.rows.sum(row => row.sum()) / F64(grid.rows.size * grid.rows[0].size),
+  )
+
+  claim identical(result.overall_uniformity, ratio(result.minimum, result.average))
+
+  // No lane's centre line is less even than the lengthwise uniformity, and one is that uneven.
+  claim every lane in 0..grid.rows.size / 3 {
+    not (evenness(grid.rows[3 * lane + 1]) < result.lengthwise_uniformity)
+  }
+
+  claim any lane in 0..grid.rows.size / 3 {
+    identical(evenness(grid.rows[3 * lane + 1]), result.lengthwise_uniformity)
+  }
+
   minimum = least(grid.rows.map(row => least(row)))
   average = grid.rows.sum(row => row.sum()) / F64(grid.rows.size * grid.column_count())
-  by_lane = List.filled_by(grid.rows.size / rows_per_lane, lane => {
-    centre_line = grid.rows[lane * rows_per_lane + rows_per_lane / 2]
-    uniformity(least(centre_line), greatest(centre_line))
-  })
+  by_lane = List.filled_by(grid.rows.size / rows_per_lane, lane => lane_uniformity(grid, lane))
 
   Figures {
     average,
@@ -35,6 +56,15 @@ pub fn Figures.of(grid: Grid) -> Figures {
     overall_uniformity: uniformity(minimum, average),
     lengthwise_uniformity: least(by_lane),
   }
+}
+
+fn lane_uniformity(grid: Grid, lane: Int) -> F64 {
+  require 0 <= lane < grid.rows.size / rows_per_lane
+
+  claim identical(result, evenness(grid.rows[3 * lane + 1]))
+
+  centre_line = grid.rows[lane * rows_per_lane + rows_per_lane / 2]
+  uniformity(least(centre_line), greatest(centre_line))
 }
 
 // Darkness isn't counted as even light, so an unlit lane can't meet a target.
@@ -80,4 +110,29 @@ pub proof fn no_dark_spot_passes(grid: Grid, class: LightingClass) {
       every lux in row { lux >= class.minimum }
     }
   }
+}
+
+// Nor does it pass with an unlit point on any lane's centre line, if its class asks for even light.
+pub proof fn no_unlit_stretch_passes(grid: Grid, class: LightingClass, lane: Int) {
+  require 0 <= lane < grid.rows.size / 3, class.lengthwise_uniformity > 0.0
+
+  claim if Figures.of(grid).meets(class) {
+    every lux in grid.rows[3 * lane + 1] { lux > 0.0 }
+  }
+
+  prove if Figures.of(grid).meets(class) { not (evenness(grid.rows[3 * lane + 1]) <= 0.0) }
+
+  dark_point_is_uneven(grid.rows[3 * lane + 1])
+}
+
+proof fn dark_point_is_uneven(line: [F64]) {
+  require every lux in line { lux >= 0.0 }
+
+  claim if any lux in line { lux == 0.0 } { evenness(line) <= 0.0 }
+
+  spec darkest = line.min() else 0.0
+  spec brightest = line.max() else 0.0
+  prove brightest >= 0.0
+  prove if any lux in line { lux == 0.0 } { darkest == 0.0 }
+  prove if darkest == 0.0 and brightest > 0.0 { darkest / brightest <= 0.0 }
 }

@@ -1,3 +1,6 @@
+import random
+import ./luminaire { Lux }
+
 fn two_lanes() -> Grid {
   Grid { rows: [[2.0, 30.0], [8.0, 10.0], [5.0, 5.0], [4.0, 20.0], [12.0, 6.0], [9.0, 9.0]] }
 }
@@ -22,6 +25,46 @@ test "lengthwise uniformity is that of the worst lane, whichever it is" {
   var grid = two_lanes()
   grid.rows[each(1, 4)] = [16.0, 4.0]
   expect Figures.of(grid).lengthwise_uniformity == 0.25
+}
+
+test "on a wide road, one odd point counts wherever it is" {
+  (row, column, lux) = (each(0..24), each(0, 7, 15), each(2.0, 32.0))
+  var grid = Grid { rows: List.filled(24, List<Lux>.filled(16, 8.0)) }
+  grid.rows[row][column] = lux
+  (average, minimum) = if lux == 2.0 { (7.984375, 2.0) } else { (8.0625, 8.0) }
+  expect Figures.of(grid) == Figures {
+    average,
+    minimum,
+    overall_uniformity: minimum / average,
+    lengthwise_uniformity: if row % 3 == 1 { 0.25 } else { 1.0 },
+  }
+}
+
+type LaneCount = Int where 1 <= it <= 12
+type ColumnCount = Int where 1 <= it <= 40
+
+// The lux are whole numbers, so every sum is exact in any order.
+test "the figures match a plain model" (lanes: LaneCount, columns: ColumnCount, seed: u64) {
+  var rng = random.new(seed)
+  rows = List.filled_by(3 * lanes, _ => List.filled_by(columns, _ => 1 + rng.below(500)))
+
+  var total = 0, darkest = 500, worst_pair = 1.0
+  for index, row in rows {
+    for lux in row {
+      total += lux
+      darkest = min(darkest, lux)
+      if index % 3 != 1 { continue }
+      for other in row { worst_pair = min(worst_pair, F64(lux) / F64(other)) }
+    }
+  }
+
+  average = F64(total) / F64(3 * lanes * columns)
+  expect Figures.of(Grid { rows: rows.map(row => row.map(lux => Lux(F64(lux)))) }) == Figures {
+    average,
+    minimum: F64(darkest),
+    overall_uniformity: F64(darkest) / average,
+    lengthwise_uniformity: worst_pair,
+  }
 }
 
 test "an unlit road has no uniformity" {
