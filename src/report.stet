@@ -5,14 +5,47 @@ import ./grid { Grid }
 import ./layout { Layout }
 
 pub fn text(layout: Layout, grid: Grid, figures: Figures) -> Text {
+  // The last word is on the class, which is met exactly when all four targets are.
+  claim result.ends_with(": met\n") == figures.meets(layout.class)
+  claim result.ends_with(": NOT MET\n") == not figures.meets(layout.class)
+
+  // This carries the claims of lines_of over to the text.
+  claim result == lines_of(layout, grid, figures).join("\n") + "\n"
+
+  lines_of(layout, grid, figures).join("\n") + "\n"
+}
+
+// Whether a line is about this measure, and ends with the right verdict.
+spec fn judges(line: [u8], label: [u8], is_met: Bool) -> Bool {
+  line.starts_with(label) and line.ends_with(if is_met { "  met" } else { "  NOT MET" })
+}
+
+fn lines_of(layout: Layout, grid: Grid, figures: Figures) -> List<Text> {
+  // The table has a line for each measure, with the verdict on that figure and its own target.
+  spec class = layout.class
+  claim result.size >= 6
+  claim judges(result[result.size - 6], "Average illuminance", figures.average >= class.average)
+  claim judges(result[result.size - 5], "Minimum illuminance", figures.minimum >= class.minimum)
+  claim judges(
+    result[result.size - 4],
+    "Overall uniformity",
+    figures.overall_uniformity >= class.overall_uniformity,
+  )
+  claim judges(
+    result[result.size - 3],
+    "Lengthwise uniformity",
+    figures.lengthwise_uniformity >= class.lengthwise_uniformity,
+  )
+  claim result[result.size - 1].ends_with(if figures.meets(class) { ": met" } else { ": NOT MET" })
+
   var lines = describe_grid(layout, grid)
   lines.push("")
   lines.push(table_line("", "Result   ", "Target   ", ""))
-  for comparison in figures.compare(layout.class) { lines.push(comparison_line(comparison)) }
+  lines.append(figures.compare(layout.class).map(comparison => comparison_line(comparison)))
   lines.push("")
   name = printf.replace_control_chars(layout.class.name)
   lines.push("Class {name}: {verdict(figures.meets(layout.class))}")
-  lines.join("\n") + "\n"
+  lines
 }
 
 fn describe_grid(layout: Layout, grid: Grid) -> List<Text> {
@@ -31,6 +64,8 @@ fn describe_grid(layout: Layout, grid: Grid) -> List<Text> {
 }
 
 fn comparison_line(comparison: Comparison) -> Text {
+  claim judges(result, comparison.measure.label, comparison.value >= comparison.target)
+
   // With every digit of the target shown, and the value rounded down to as many places, the two
   // printed numbers always compare as the exact ones do.
   places = max(2, split_at_point(comparison.target).1.size)
@@ -44,6 +79,9 @@ fn comparison_line(comparison: Comparison) -> Text {
 }
 
 fn table_line(label: Str, value: Str, target: Str, outcome: Str) -> Text {
+  claim if outcome == "met" { judges(result, label, true) }
+  claim if outcome == "NOT MET" { judges(result, label, false) }
+
   "{label.pad_end(21)} {value.pad_start(10)} {target.pad_start(10)}  {outcome}".trim_end()
 }
 

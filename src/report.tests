@@ -29,6 +29,33 @@ test "the printed numbers never contradict the verdict" (target: LuxTarget, othe
   }
 }
 
+test "each line has its own figure and verdict, and the class needs all four" {
+  (average, average_line) = each(
+    (5.0, "Average illuminance      5.00 lx    5.00 lx  met"),
+    (4.999, "Average illuminance      4.99 lx    5.00 lx  NOT MET"),
+  )
+  (minimum, minimum_line) = each(
+    (3.0, "Minimum illuminance      3.00 lx    3.00 lx  met"),
+    (2.999, "Minimum illuminance      2.99 lx    3.00 lx  NOT MET"),
+  )
+  (overall_uniformity, overall_line) = each(
+    (0.4, "Overall uniformity       0.40       0.40     met"),
+    (0.399, "Overall uniformity       0.39       0.40     NOT MET"),
+  )
+  (lengthwise_uniformity, lengthwise_line) = each(
+    (0.7, "Lengthwise uniformity    0.70       0.70     met"),
+    (0.699, "Lengthwise uniformity    0.69       0.70     NOT MET"),
+  )
+
+  var sample = Layout.parse(one_lamp)
+  sample.class.lengthwise_uniformity = 0.7
+  figures = Figures { average, minimum, overall_uniformity, lengthwise_uniformity }
+  rows = [average_line, minimum_line, overall_line, lengthwise_line].join("\n")
+  outcome = if rows.contains("NOT MET") { "NOT MET" } else { "met" }
+  expect text(sample, Grid.compute(sample), figures)
+    .ends_with("Target\n{rows}\n\nClass Lane: {outcome}\n")
+}
+
 test "a strip that's in no lane is pointed out" {
   expect not report_on(one_lamp).contains("Not studied")
   expect report_on(one_lamp.replace(`"carriageway_width": 3`, `"carriageway_width": 3.5`))
