@@ -23,6 +23,10 @@ test "a misspelled or missing name is refused" {
   expect refusal(`"minimum": 3,`, "") == `"class.minimum": is needed`
 }
 
+test "a target that's given twice is refused, so that the easier one can't win" {
+  expect refusal(`"average": 5`, `"average": 50, "average": 5`) == `"class.average": appears twice`
+}
+
 test "a number out of range is refused" {
   expect refusal("0.8", "80") == `"maintenance_factor": must be above 0 and at most 1`
   expect refusal("0.8", "0") == `"maintenance_factor": must be above 0 and at most 1`

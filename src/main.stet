@@ -25,11 +25,27 @@ Options is cli.Cli { layout as "LAYOUT", out as "-o --out", scale as "-s --scale
 type Failure = bad_input(Text) | write_failed(Text)
 
 fn read_layout(file: cli.File) -> Layout {
+  claim if succeeds {
+    any io.read(path, _) returned source {
+      path == file.path()
+        and any Layout.parse(parsed) returned layout {
+          parsed == source and identical(layout, result)
+        }
+    }
+  }
+
   source = io.read(file.path()) catch e { fail Failure.bad_input("{e}") }
   Layout.parse(source) catch e { fail Failure.bad_input("{file.text()}: {e}") }
 }
 
 fn save_image(options: Options, grid: Grid) {
+  // The image goes where it was asked for, unless that's the layout, and a failure isn't hidden.
+  claim before io.save_with(path, _, _) {
+    path == options.out.path() and io.is_same_file(path, options.layout.path()) returned false
+  }
+
+  claim if succeeds { io.save_with returned _ and Picture.write_ppm returned _ }
+
   picture = Picture {
     map: HeatMap { grid, scale: options.scale },
     legend: if options.no_legend { none } else { Legend.new() },
@@ -49,6 +65,26 @@ fn save_image(options: Options, grid: Grid) {
 
 // Returns whether the class is met.
 fn run(options: Options) -> Bool {
+  // The answer and all that's printed are about the layout in the file that was named.
+  claim if succeeds {
+    any read_layout(file) returned layout {
+      file == options.layout
+        and result == Figures.of(Grid.compute(layout)).meets(layout.class)
+        and io.printed()
+          == report.text(layout, Grid.compute(layout), Figures.of(Grid.compute(layout)))
+    }
+  }
+
+  // So is the image, which has the scale that was asked for, and a legend unless that was declined.
+  claim before Picture.write_ppm(picture, _) {
+    picture.map.scale == options.scale
+      and (picture.legend is none) == options.no_legend
+      and any read_layout(_) returned layout { identical(picture.map.grid, Grid.compute(layout)) }
+  }
+
+  // There's no report without an image.
+  claim before io.with_stdout(_) { save_image returned _ }
+
   layout = read_layout(options.layout)
   grid = Grid.compute(layout)
   save_image(options, grid)
@@ -66,6 +102,20 @@ fn report_error(exit_code: u8, message: Str) -> u8 {
 }
 
 fn main() -> u8 {
+  // It runs once, with the options as they were given, and nothing else changes a file.
+  claim run.calls.size <= 1
+  claim before run(options) {
+    any cli.read<Options>(_, _, _, _, _) returned given { given == options }
+  }
+
+  claim run called or cli.read failed _
+  claim never uses files except [files.read, io.save_with]
+  claim io.save_with.calls.size <= 1
+
+  // A run exits with 0 only if the class is met, and with 1 only if it's missed.
+  claim if run called { (result == 0) == (run returned true) }
+  claim (result == 1) == (run returned false)
+
   options = cli.read<Options>("aiming") catch e { return cli.report(e) }
   is_met = run(options) catch failure {
     return match failure {

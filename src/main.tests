@@ -44,12 +44,23 @@ test "README.md's example prints the report that's shown there" with scenarios {
   })
 }
 
-test "a layout that misses a target says which, and exits with 1" with scenarios {
+test "a layout that misses any one target says which, and exits with 1" with scenarios {
+  (name, target, raised, met, missed) = each(
+    ("average", "5", "7.5", "5.86 lx    5.00 lx  met", "5.86 lx    7.50 lx  NOT MET"),
+    ("minimum", "3", "3.26", "3.25 lx    3.00 lx  met", "3.25 lx    3.26 lx  NOT MET"),
+    ("overall_uniformity", "0.4", "0.56", "0.55       0.40     met", "0.55       0.56     NOT MET"),
+    (
+      "lengthwise_uniformity",
+      "0.4",
+      "0.42",
+      "0.41       0.40     met",
+      "0.41       0.42     NOT MET",
+    ),
+  )
+
   with_tool(() => {
-    write_file("dim.json", one_lamp.replace(`"average": 5`, `"average": 7.5`))
-    stdout = one_lamp_report
-      .replace("5.00 lx  met", "7.50 lx  NOT MET")
-      .replace("Lane: met", "Lane: NOT MET")
+    write_file("dim.json", one_lamp.replace("\"{name}\": {target}", "\"{name}\": {raised}"))
+    stdout = one_lamp_report.replace(met, missed).replace("Lane: met", "Lane: NOT MET")
     expect run_command("dim.json -o out.ppm") == CommandResult { exit_code: 1, stdout }
     expect read_file_bytes("out.ppm") is not none
   })

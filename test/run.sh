@@ -34,6 +34,10 @@ expect_exit 0 "$PROGRAM" lane.json -o lane.ppm
 expect_text out 'Class Lane: met'
 expect_text lane.ppm P6
 
+# A report that's lost mustn't look like a verdict.
+expect_exit 3 sh -c '"$PROGRAM" lane.json -o lane.ppm >&-'
+expect_text err 'the report is incomplete'
+
 expect_exit 2 "$PROGRAM" missing -o lane.ppm
 expect_text err 'no such file or folder'
 
