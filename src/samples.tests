@@ -1,4 +1,5 @@
 // Samples that the tests of several modules share.
+import ./luminaire { Lux }
 
 // One lamp of 1,000 candela in every direction, 10 m above the first point in the middle of a lane.
 pub const one_lamp = """
@@ -13,3 +14,8 @@ pub const one_lamp = """
     "types": \{"globe": \{"c_angles": [0], "gamma_angles": [0, 90], "candela": [[1000, 1000]]}}
   }
   """
+
+// The lux that a reader sees under the legend's swatches.
+pub const legend_steps: [Lux] = [
+  0.0, 0.5, 1.0, 2.0, 3.0, 5.0, 7.5, 10.0, 15.0, 20.0, 25.0, 30.0, 40.0, 50.0, 75.0, 100.0,
+]
