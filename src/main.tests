@@ -3,7 +3,8 @@ import server/scenarios {
   CommandResult, check_all_or_nothing, read_file, read_file_bytes, run_command, start_command,
   write_file,
 }
-import ./samples { one_lamp }
+import ./bands { Colour }
+import ./samples { legend_steps, one_lamp }
 
 fn with_tool(scene: fn()) {
   scenarios.run(main, autostart: false, files: [("lane.json", one_lamp)], scene)
@@ -86,6 +87,81 @@ test "the image is saved at the scale that's asked for" with scenarios {
     pixels = image.strip_prefix("P6\n{width} {height}\n255\n") else panic("the header is wrong")
     expect pixels.size == width * height * 3
     expect run_command("lane.json -o out.ppm --scale 0").exit_code == 2
+  })
+}
+
+// A saved PPM file, as a viewer reads it.
+data Image { width: Int, height: Int, pixels: List<u8> }
+
+fn read_image(path: Str) -> Image {
+  bytes = read_file_bytes(path) else panic("there's no image")
+  (size, rest) = (bytes.strip_prefix("P6\n") else panic("it isn't a PPM")).cut('\n')
+  [width, height] = size.words().filter_map(word => word.to_int()) else panic("it has no size")
+  pixels = rest?.strip_prefix("255\n") else panic("it isn't a byte for each channel")
+  expect pixels.size == width * height * 3
+  Image { width, height, pixels }
+}
+
+fn Image.pixel(self, x: Int, y: Int) -> Colour {
+  at = (y * @width + x) * 3
+  [@pixels[at], @pixels[at + 1], @pixels[at + 2]]
+}
+
+// Returns the colours that are met along a row, from the left, without the background at each end.
+fn Image.swatches(self, y: Int) -> List<Colour> {
+  var colours = List.filled_by(@width, x => @pixel(x, y))
+  colours.dedup()
+  colours[1..colours.size - 1]
+}
+
+// The lamp is near one corner, so a map that's flipped either way is different.
+const corner_lamp = """
+  \{
+    "road": \{"carriageway_width": 9, "lane_widths": [3, 6], "length": 30},
+    "class": \{
+      "name": "Any", "max_spacing": 2, "average": 0, "minimum": 0,
+      "overall_uniformity": 0, "lengthwise_uniformity": 0
+    },
+    "maintenance_factor": 0.8,
+    "luminaires": [\{"type": "globe", "x": 3.2, "y": 1.1, "height": 4}],
+    "types": \{"globe": \{"c_angles": [0], "gamma_angles": [0, 90], "candela": [[2500, 2500]]}}
+  }
+  """
+
+// Returns the position in the legend of each of its points, with the far edge of the road first.
+fn corner_lamp_bands() -> List<List<Int>> {
+  [8.0, 6.0, 4.0, 2.5, 1.5, 0.5].map(y => List.filled_by(15, column => {
+    (dx, dy) = (1.0 + 2.0 * F64(column) - 3.2, y - 1.1)
+    lux = 0.8 * 2500.0 * 4.0 / (dx * dx + dy * dy + 16.0).pow(1.5)
+    legend_steps.count(step => step <= lux) - 1
+  }))
+}
+
+test "the corner lamp puts some point in every band" {
+  band = each(0..legend_steps.size)
+  expect corner_lamp_bands().any(row => row.has(band))
+}
+
+test "each pixel of the saved map has the saved legend's colour for its point" with scenarios {
+  (option, scale) = each(("", 32), ("--scale 1", 1), ("-s 9", 9), ("--scale 41", 41))
+  with_tool(() => {
+    write_file("corner.json", corner_lamp)
+    expect run_command("corner.json -o full.ppm {option}").exit_code == 0
+    expect run_command("corner.json -o bare.ppm {option} --no-legend").exit_code == 0
+    (full, bare) = (read_image("full.ppm"), read_image("bare.ppm"))
+    expect (bare.width, bare.height) == (15 * scale, 6 * scale)
+    expect (full.width, full.height) == (max(15 * scale + 32, 618), 6 * scale + 82)
+
+    swatches = full.swatches(6 * scale + 32)
+    expect swatches.size == legend_steps.size
+    expected = corner_lamp_bands()
+    for y in 0..bare.height {
+      for x in 0..bare.width {
+        colour = swatches[expected[y / scale][x / scale]]
+        expect bare.pixel(x, y) == colour
+        expect full.pixel(16 + x, 16 + y) == colour
+      }
+    }
   })
 }
 
