@@ -1,6 +1,6 @@
 // The maintained illuminance at every point of the grid.
 import ./layout { Layout }
-import ./luminaire { Lux }
+import ./luminaire { Luminaire, Lux }
 
 // Rows run along the road. The first is nearest to y = 0, and each lane has three.
 pub data Grid { rows: List<List<Lux>> }
@@ -11,10 +11,27 @@ pub data Grid { rows: List<List<Lux>> }
 
 pub fn Grid.column_count(self) -> Int { @rows[0].size }
 
+// What one luminaire adds at a point, by its own type's table and less maintenance. Only the claims
+// call this. It isn't a spec function, since they need to say that it returns.
+fn share(layout: Layout, each: Luminaire, x: F64, y: F64) -> F64 {
+  intensities = layout.types.get(each.type_name) else return 0.0
+  layout.maintenance_factor * each.aim().illuminance(intensities, x, y)
+}
+
 pub fn Grid.compute(layout: Layout) -> Grid {
   claim result.rows.size == 3 * layout.road.lane_widths.size
   claim every row in result.rows {
     row.size == layout.road.column_count(layout.class.max_spacing)
+  }
+
+  // Each point has the light of every luminaire, once, however far away it is.
+  claim every row, y in layout.road.row_positions() {
+    every column, x in layout.road.column_positions(layout.class.max_spacing) {
+      identical(
+        F64(result.rows[row][column]),
+        layout.luminaires.sum(each => share(layout, each, x, y)),
+      )
+    }
   }
 
   xs = layout.road.column_positions(layout.class.max_spacing)
@@ -23,12 +40,37 @@ pub fn Grid.compute(layout: Layout) -> Grid {
 
 fn compute_row(layout: Layout, xs: [F64], y: F64) -> List<Lux> {
   claim result.size == xs.size
+  claim every x in xs {
+    every each in layout.luminaires { share(layout, each, x, y) returns _ }
+  }
+
+  claim every column, x in xs {
+    identical(F64(result[column]), layout.luminaires.sum(each => share(layout, each, x, y)))
+  }
 
   var row = List<Lux>.filled(xs.size, 0.0)
-  for each in layout.luminaires {
+  for index, each in layout.luminaires {
+    invariant row.size == xs.size
+    invariant every x in xs {
+      every done in layout.luminaires[..index] { share(layout, done, x, y) returns _ }
+    }
+
+    invariant every at, x in xs {
+      identical(F64(row[at]), layout.luminaires[..index].sum(done => share(layout, done, x, y)))
+    }
+
     aimed = each.aim()
     intensities = layout.types.get(each.type_name) else panic("Layout.parse checks each type")
+    spec earlier = row
     for column, x in xs {
+      invariant row.size == xs.size
+      invariant every at in 0..column { share(layout, each, xs[at], y) returns _ }
+      invariant every at in 0..column {
+        identical(F64(row[at]), earlier[at] + share(layout, each, xs[at], y))
+      }
+
+      invariant every at in column..xs.size { identical(row[at], earlier[at]) }
+
       row[column] += layout.maintenance_factor * aimed.illuminance(intensities, x, y)
     }
   }

@@ -15,6 +15,14 @@ test "a road with no luminaires is dark" {
   expect grid.rows.all(row => row.all(lux => lux == 0.0))
 }
 
+test "a thousand luminaires all count, however far away they are" {
+  distance = each(0.0, 300.0, 999_000.0)
+  far = Luminaire { type_name: "globe", x: 0.5 - distance, y: 1.5, height: 10 }
+  grid = Grid.compute(Layout { ..Layout.parse(one_lamp), luminaires: List.filled(1000, far) })
+  expected = 1000.0 * 0.8 * 1000.0 * 10.0 / (distance * distance + 100.0).pow(1.5)
+  expect (grid.rows[1][0] - expected).abs() <= 1e-12 * expected
+}
+
 // The model's two types of luminaire. Each is a formula that a table can hold exactly, and no two
 // sides of either are alike.
 table Kind | power: F64 {

@@ -45,6 +45,14 @@ const horizontal_tolerance = 1e-9
 pub fn Aimed.illuminance(self, intensities: IntensityTable, x: F64, y: F64) -> Lux {
   claim if @direction_to(x, y).gamma >= 90.0 { result == 0.0 }
 
+  // Anywhere else, but for a billionth of a degree, it's the table's light for that direction.
+  claim if @direction_to(x, y) is Direction { c, gamma } and gamma < 90.0 - 1e-9 {
+    identical(
+      F64(result),
+      light_on_road(intensities.intensity(c, gamma), @position.z, @ray_to(x, y).length()),
+    )
+  }
+
   Direction { c, gamma } = @direction_to(x, y)
   if gamma >= 90.0 - horizontal_tolerance { return 0.0 }
 
