@@ -35,6 +35,13 @@ test "a rotation turns the luminaire anticlockwise, and its tilt with it" {
   expect ten_metres_up(tilt: 15.0, rotation: 180.0).sees(0.0, -10.0, c: 90.0, gamma: 30.0)
 }
 
+test "a fraction of a degree counts, and so does a rotation past a half turn" {
+  expect ten_metres_up(tilt: 2.25).sees(0.0, 10.0, c: 90.0, gamma: 42.75)
+  expect ten_metres_up(rotation: 0.125).sees(0.0, 10.0, c: 89.875, gamma: 45.0)
+  expect ten_metres_up(rotation: 300.5).sees(0.0, 10.0, c: 149.5, gamma: 45.0)
+  expect ten_metres_up(rotation: -300.5).sees(0.0, 10.0, c: 30.5, gamma: 45.0)
+}
+
 test "a tilt doesn't change the angle at which light meets the road" {
   expect ten_metres_up(tilt: 60.0).illuminance(globe(), 0.0, 0.0) == 10.0
 }

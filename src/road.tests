@@ -29,6 +29,43 @@ test "lanes that don't fill the carriageway are centred on it" {
   expect road.row_positions() == [1.25, 2.25, 3.25]
 }
 
+type Millimetres = Int where 1 <= it <= 100_000
+type Widths = List<Millimetres> where it.size > 0
+
+fn from_millimetres(count: Int) -> Length { Metres.units(count) }
+
+// The positions here are worked out in whole numbers, and have to match to a nanometre.
+test "on any road, each lane has a row at 1/6, 3/6 and 5/6 of its width" (
+  widths: Widths,
+  spare: u16,
+) {
+  road = Road {
+    carriageway_width: from_millimetres(widths.sum() + Int(spare)),
+    lane_widths: widths.map(width => from_millimetres(width)),
+    length: 30,
+  }
+
+  positions = road.row_positions()
+  expect positions.size == 3 * widths.size
+  for lane, width in widths {
+    for row, sixths in [1, 3, 5] {
+      expected = F64(3 * Int(spare) + 6 * widths[..lane].sum() + sixths * width) / 6000.0
+      expect (positions[3 * lane + row] - expected).abs() <= 1e-9
+    }
+  }
+}
+
+test "on any road, the columns are evenly spaced from end to end, within the limit" (
+  length: Millimetres,
+  limit: Millimetres,
+) {
+  positions = one_lane(from_millimetres(length)).column_positions(from_millimetres(limit))
+  spacing = F64(length) / F64(1000 * positions.size)
+  expect spacing <= F64(limit) / 1000.0
+  expect (positions[0] - spacing / 2.0).abs() <= 1e-9
+  expect every i in 1..positions.size { (positions[i] - positions[i - 1] - spacing).abs() <= 1e-9 }
+}
+
 fn read_road(width: Str, lanes: Str) -> Road {
   json.decode<Road>(
     `{"length": 30, "carriageway_width": ` + width + `, "lane_widths": ` + lanes + "}"
