@@ -120,8 +120,6 @@ pub proof fn no_unlit_stretch_passes(grid: Grid, class: LightingClass, lane: Int
     every lux in grid.rows[3 * lane + 1] { lux > 0.0 }
   }
 
-  prove if Figures.of(grid).meets(class) { not (evenness(grid.rows[3 * lane + 1]) <= 0.0) }
-
   dark_point_is_uneven(grid.rows[3 * lane + 1])
 }
 
@@ -133,6 +131,5 @@ proof fn dark_point_is_uneven(line: [F64]) {
   spec darkest = line.min() else 0.0
   spec brightest = line.max() else 0.0
   prove brightest >= 0.0
-  prove if any lux in line { lux == 0.0 } { darkest == 0.0 }
   prove if darkest == 0.0 and brightest > 0.0 { darkest / brightest <= 0.0 }
 }

@@ -50,7 +50,6 @@ fn compute_row(layout: Layout, xs: [F64], y: F64) -> List<Lux> {
 
   var row = List<Lux>.filled(xs.size, 0.0)
   for index, each in layout.luminaires {
-    invariant row.size == xs.size
     invariant every x in xs {
       every done in layout.luminaires[..index] { share(layout, done, x, y) returns _ }
     }
@@ -63,12 +62,12 @@ fn compute_row(layout: Layout, xs: [F64], y: F64) -> List<Lux> {
     intensities = layout.types.get(each.type_name) else panic("Layout.parse checks each type")
     spec earlier = row
     for column, x in xs {
-      invariant row.size == xs.size
       invariant every at in 0..column { share(layout, each, xs[at], y) returns _ }
       invariant every at in 0..column {
         identical(F64(row[at]), earlier[at] + share(layout, each, xs[at], y))
       }
 
+      // The columns that are still to come don't have this luminaire's light yet.
       invariant every at in column..xs.size { identical(row[at], earlier[at]) }
 
       row[column] += layout.maintenance_factor * aimed.illuminance(intensities, x, y)
