@@ -26,6 +26,7 @@
 
 ## Other rules
 - Lengths are whole millimetres, up to 1,000 km. A finer one is refused, and not rounded.
+- A field of the layout that's misspelled, or given twice, is refused.
 - An intensity is at most 1e12 candela, and is interpolated linearly in C and in gamma.
 - A table that leaves out some downward direction is refused. No symmetry is guessed, except that
   one plane alone is the same all round.
