@@ -74,3 +74,9 @@ test "a table with a gap, or out of order, is refused" {
   expect refusal("[0]", "[0, 90]", "[[1, -2]]").contains("must be from 0 to 1e12 candela")
   expect refusal("[0]", "[0, 181]", "[[1, 2]]").contains("must be from 0 to 180 degrees")
 }
+
+// Makers list just one half of a symmetric luminaire, and it may be any half.
+test "half a table is refused, whichever half it is" {
+  c_angles = each("[0, 90, 180]", "[0, 90, 270]", "[0, 180, 270]")
+  expect refusal(c_angles, "[0, 90]", "[[1, 2], [1, 2], [1, 2]]").contains("must go right round")
+}
