@@ -51,6 +51,14 @@ spec fn IntensityTable.is_between_corners(self, plane: Int, cone: Int, value: F6
     and (value <= a or value <= b or value <= c or value <= d)
 }
 
+// Whether this plane and the next are close enough that no half of the luminaire lies between them.
+spec fn IntensityTable.is_near_next(self, plane: Int) -> Bool {
+  require 0 <= plane < @c_angles.size
+
+  next = if plane == @c_angles.size - 1 { 360.0 } else { F64(@c_angles[plane + 1]) }
+  next - @c_angles[plane] < 180.0
+}
+
 // Interpolates linearly in both angles.
 pub fn IntensityTable.intensity(self, c: CAngle, gamma: DownwardGamma) -> Candela {
   claim any plane in 0..@c_angles.size {
@@ -58,6 +66,9 @@ pub fn IntensityTable.intensity(self, c: CAngle, gamma: DownwardGamma) -> Candel
       @surrounds(plane, cone, c, gamma) and @is_between_corners(plane, cone, result)
     }
   }
+
+  // No intensity is made up across a missing half of the table.
+  claim @c_angles.size == 1 or every plane in 0..@c_angles.size { @is_near_next(plane) }
 
   planes = @c_span(c)
   cones = @gamma_span(gamma)

@@ -80,3 +80,15 @@ test "half a table is refused, whichever half it is" {
   c_angles = each("[0, 90, 180]", "[0, 90, 270]", "[0, 180, 270]")
   expect refusal(c_angles, "[0, 90]", "[[1, 2], [1, 2], [1, 2]]").contains("must go right round")
 }
+
+test "a table is accepted exactly when every direction is less than 90 degrees from a plane" {
+  // This is every choice of planes at multiples of 45 degrees, with or without one at 360.
+  chosen = each(1..256)
+  planes = [0, 45, 90, 135, 180, 225, 270, 315, 360].filter(c => {
+    c == 0 or (chosen >> (c / 45 - 1)) & 1 == 1
+  })
+
+  is_whole = every c in 0..360 { planes.any(plane => not (90 <= (c - plane).abs() <= 270)) }
+  reason = refusal("{planes}", "[0, 90]", "{planes.map(_ => [1, 2])}")
+  if is_whole { expect reason == "" } else { expect reason.contains("must go right round") }
+}
