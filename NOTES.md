@@ -28,8 +28,8 @@
 - Lengths are whole millimetres, up to 1,000 km. A finer one is refused, and not rounded.
 - A field of the layout that's misspelled, or given twice, is refused.
 - An intensity is at most 1e12 candela, and is interpolated linearly in C and in gamma.
-- A table that leaves out some downward direction is refused. No symmetry is guessed, except that
-  one plane alone is the same all round.
+- A table is refused if it stops short of gamma 90, or has no C plane for 180 degrees or more,
+  wherever that gap is. No symmetry is guessed, except that one plane alone is the same all round.
 - A direction less than a billionth of a degree below a luminaire's horizontal counts as at it.
 - Where there's no light at all, on the road or along a lane's centre line, uniformity is 0.
 - A figure is compared with its target unrounded. It's printed rounded down, to two places or to as

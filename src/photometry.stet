@@ -15,8 +15,8 @@ pub data IntensityTable {
   candela: List<List<Candela>>,
 }
   where rises_from_zero(c_angles), "c_angles must start at 0 and rise",
-    c_angles.size == 1 or c_angles[c_angles.size - 1] > 180.0,
-    "c_angles must go right round, past 180, or be just [0] for a light that's the same all round",
+    c_angles.size == 1 or goes_right_round(c_angles),
+    "c_angles must go right round in steps of under 180, or be just [0] if all planes are alike",
     rises_from_zero(gamma_angles), "gamma_angles must start at 0 and rise",
     gamma_angles[gamma_angles.size - 1] >= 90.0, "gamma_angles must reach 90",
     candela.size == c_angles.size, "candela needs one row for each C angle",
@@ -27,6 +27,13 @@ pub IntensityTable is Json
 
 fn rises_from_zero(angles: [F64]) -> Bool {
   angles.size > 0 and angles[0] == 0.0 and every i in 1..angles.size { angles[i - 1] < angles[i] }
+}
+
+// A step of 180 degrees or more, counting the last one back to 360, means that half is missing.
+fn goes_right_round(angles: [F64]) -> Bool {
+  angles.size > 0
+    and 360.0 - angles[angles.size - 1] < 180.0
+    and every i in 1..angles.size { angles[i] - angles[i - 1] < 180.0 }
 }
 
 // The two neighbouring entries on either side of an angle, and how far it is from one to the other.
@@ -63,12 +70,11 @@ spec fn IntensityTable.is_near_next(self, plane: Int) -> Bool {
 pub fn IntensityTable.intensity(self, c: CAngle, gamma: DownwardGamma) -> Candela {
   claim any plane in 0..@c_angles.size {
     any cone in 0..@gamma_angles.size - 1 {
-      @surrounds(plane, cone, c, gamma) and @is_between_corners(plane, cone, result)
+      @surrounds(plane, cone, c, gamma)
+        and @is_between_corners(plane, cone, result)
+        and (@c_angles.size == 1 or @is_near_next(plane))
     }
   }
-
-  // No intensity is made up across a missing half of the table.
-  claim @c_angles.size == 1 or every plane in 0..@c_angles.size { @is_near_next(plane) }
 
   planes = @c_span(c)
   cones = @gamma_span(gamma)

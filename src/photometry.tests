@@ -30,12 +30,12 @@ test "past the last plane, the table wraps round to the first" {
 
 test "a table may have its own plane at 360 degrees" {
   lamp = IntensityTable {
-    c_angles: [0.0, 180.0, 360.0],
+    c_angles: [0.0, 120.0, 240.0, 360.0],
     gamma_angles: [0.0, 90.0],
-    candela: [[10.0, 10.0], [30.0, 30.0], [10.0, 10.0]],
+    candela: [[10.0, 10.0], [70.0, 70.0], [30.0, 30.0], [10.0, 10.0]],
   }
 
-  expect lamp.intensity(270.0, 45.0) == 20.0
+  expect lamp.intensity(300.0, 45.0) == 20.0
   expect lamp.intensity(360.0, 45.0) == 10.0
 }
 
@@ -46,9 +46,9 @@ test "one plane is the same all round" (c: CAngle) {
 
 test "equal entries give exactly that intensity" (level: Candela, c: CAngle, gamma: DownwardGamma) {
   lamp = IntensityTable {
-    c_angles: [0.0, 200.0],
+    c_angles: [0.0, 70.0, 200.0],
     gamma_angles: [0.0, 97.0],
-    candela: [[level, level], [level, level]],
+    candela: [[level, level], [level, level], [level, level]],
   }
 
   expect lamp.intensity(c, gamma) == level
@@ -69,7 +69,7 @@ test "a table with a gap, or out of order, is refused" {
   expect refusal("[0]", "[]", "[[]]").contains("gamma_angles must start at 0 and rise")
   expect refusal("[0]", "[0, 90, 90]", "[[1, 2, 3]]").contains("must start at 0 and rise")
   expect refusal("[0]", "[0, 85]", "[[1, 2]]").contains("must reach 90")
-  expect refusal("[0, 270]", "[0, 90]", "[[1, 2]]").contains("one row for each C angle")
+  expect refusal("[0, 120, 240]", "[0, 90]", "[[1, 2]]").contains("one row for each C angle")
   expect refusal("[0]", "[0, 90]", "[[1]]").contains("one entry for each gamma angle")
   expect refusal("[0]", "[0, 90]", "[[1, -2]]").contains("must be from 0 to 1e12 candela")
   expect refusal("[0]", "[0, 181]", "[[1, 2]]").contains("must be from 0 to 180 degrees")
