@@ -38,6 +38,10 @@ expect_text lane.ppm P6
 expect_exit 3 sh -c '"$PROGRAM" lane.json -o lane.ppm >&-'
 expect_text err 'the report is incomplete'
 
+# Nor may the image take the place of the file that the report is printed to.
+expect_exit 2 sh -c '"$PROGRAM" lane.json -o both > both'
+expect_text err 'would overwrite the report'
+
 expect_exit 2 "$PROGRAM" missing -o lane.ppm
 expect_text err 'no such file or folder'
 
