@@ -34,7 +34,7 @@
 - Where there's no light at all, on the road or along a lane's centre line, uniformity is 0.
 - A figure is compared with its target unrounded. It's printed rounded down, to two places or to as
   many as its target has, so that a miss never looks like a pass.
-- The image is saved whole or not at all, even when the class is missed, and never over the layout.
-  If it can't be saved, no report is printed.
+- The image is saved whole or not at all, even when the class is missed, and never over the layout
+  or the file that the report is redirected to. If it can't be saved, no report is printed.
 - With a legend, the map starts 16 pixels from the image's top and left. The legend is the same size
   at every scale. A point exactly on one of its steps is in the band above.

@@ -38,12 +38,24 @@ fn read_layout(file: cli.File) -> Layout {
   Layout.parse(source) catch e { fail Failure.bad_input("{file.text()}: {e}") }
 }
 
+// Whether standard output is redirected to this file. A device such as /dev/null can take both.
+fn is_report_file(path: Path) -> Bool {
+  some(image) = io.stat(path) else return false
+  if image.kind is not :file { return false }
+
+  // If standard output is in a folder that's closed to this user, the path doesn't lead there.
+  io.is_same_file(path, "/dev/stdout") catch io.Error { reason: :denied, .. } { false }
+}
+
 fn save_image(options: Options, grid: Grid) {
-  // The image goes where it was asked for, unless that's the layout, and a failure isn't hidden.
+  // The image goes where it was asked for, but never over the layout or the report.
   claim before io.save_with(path, _, _) {
-    path == options.out.path() and io.is_same_file(path, options.layout.path()) returned false
+    path == options.out.path()
+      and io.is_same_file(path, options.layout.path()) returned false
+      and is_report_file(path) returned false
   }
 
+  // A failure isn't hidden.
   claim if succeeds { io.save_with returned _ and Picture.write_ppm returned _ }
 
   picture = Picture {
@@ -56,6 +68,8 @@ fn save_image(options: Options, grid: Grid) {
     if io.is_same_file(path, options.layout.path()) {
       fail Failure.bad_input("--out would overwrite the layout")
     }
+
+    if is_report_file(path) { fail Failure.bad_input("--out would overwrite the report") }
 
     io.save_with(path, add => picture.write_ppm(add))
   } catch io.Error(e) {
