@@ -12,7 +12,15 @@
 - **Rotation about what?** About the vertical, which EN 13201 calls orientation. A luminaire can't
   be rolled about its arm.
 - **What if the lanes don't fill the carriageway?** They're centred on it. The strips at the edges
-  get no grid points, and the report says so.
+  get no grid points, and the report says so. So a class can be met while a strip is too dark.
+- **Should a narrow lane count for less in the average?** Every point counts equally, so a bright
+  cycle lane lifts the average as much as a traffic lane does, and can carry it past its target.
+  The alternative is to weight each lane by its width.
+- **How coarse may a table be?** Any step in C under 180 degrees is interpolated across, and so is
+  any step in gamma. A smaller limit would catch more planes left out by mistake, but refuse some
+  tables that are meant to be coarse.
+- **Should a huge job be refused?** Nothing limits the number of points or the image's size, so a
+  slip in `max_spacing` or `--scale` can use up the memory or the disk.
 
 ## Rules that must always hold
 1. I'm told that a target is met only if my layout meets it, and that the class is met only if all
