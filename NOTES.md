@@ -1,24 +1,12 @@
 # Notes
 
 ## Open questions
-- **Which classes?** SPEC.md names none, and no class of EN 13201 sets all four targets on
-  illuminance. So the layout file gives its class's four targets and spacing limit, and none is
-  built in.
-- **"Exactly one pixel for each grid point", and also a legend?** We take it to be about the map:
-  each point is one square of `scale` by `scale` pixels, and the legend goes below. With
-  `--no-legend`, the image is the map and nothing else.
-- **Whose horizontal?** We take "its horizontal" to be the luminaire's own, which tilts with it:
-  gamma of 90 degrees or more.
-- **Rotation about what?** About the vertical, which EN 13201 calls orientation. A luminaire can't
-  be rolled about its arm.
-- **What if the lanes don't fill the carriageway?** They're centred on it. The strips at the edges
-  get no grid points, and the report says so. So a class can be met while a strip is too dark.
 - **Should a narrow lane count for less in the average?** Every point counts equally, so a bright
   cycle lane lifts the average as much as a traffic lane does, and can carry it past its target.
   The alternative is to weight each lane by its width.
-- **How coarse may a table be?** Any step in C under 180 degrees is interpolated across, and so is
-  any step in gamma. A smaller limit would catch more planes left out by mistake, but refuse some
-  tables that are meant to be coarse.
+- **How coarse may a table be?** Any step in C under 180 degrees is interpolated across. A
+  smaller limit would catch more planes left out by mistake, but refuse some tables that are meant
+  to be coarse.
 - **Should a huge job be refused?** Nothing limits the number of points or the image's size, so a
   slip in `max_spacing` or `--scale` can use up the memory or the disk.
 
@@ -33,6 +21,13 @@
 6. A point has the legend's colour for its illuminance, and more light never gets a lower band.
 
 ## Other rules
+- The layout gives its class's four targets and spacing limit. No class is built in.
+- A luminaire's horizontal is its own, which tilts with it: gamma of 90 degrees or more.
+- Rotation is about the vertical. A luminaire can't be rolled about its arm.
+- Lanes that don't fill the carriageway are centred on it. The strips at the edges aren't studied,
+  and the report says so.
+- Each point is one square of `scale` by `scale` pixels, and the legend goes below the map.
+- A step in gamma may be any size.
 - Lengths are whole millimetres, up to 1,000 km. A finer one is refused, and not rounded.
 - A field of the layout that's misspelled, or given twice, is refused.
 - An intensity is at most 1e12 candela, and is interpolated linearly in C and in gamma.
