@@ -1,9 +1,12 @@
 // These tests run the real main on a simulated machine.
+import json
 import server/scenarios {
   CommandResult, check_all_or_nothing, read_file, read_file_bytes, run_command, start_command,
   write_file,
 }
 import ./bands { Colour }
+import ./luminaire { Luminaire }
+import ./road { Road }
 import ./samples { legend_steps, one_lamp }
 
 fn with_tool(scene: fn()) {
@@ -42,6 +45,58 @@ test "README.md's example prints the report that's shown there" with scenarios {
     write_file("examples/high-street.json", high_street)
     write_file("tmp/aiming", "")  // The build leaves this, and so makes the folder.
     expect run_command(arguments) == CommandResult { stdout }
+  })
+}
+
+// The example, with all of its poles in one line.
+fn single_row(y: luminaire.Coordinate, tilt: luminaire.Tilt) -> Layout {
+  var street = Layout.parse(high_street)
+  for edit each in street.luminaires { each = Luminaire { ..each, y, tilt, rotation: 0.0 } }
+  street
+}
+
+test "a bright cycle lane doesn't carry the average past its target" with scenarios {
+  var street = single_row(y: -0.5, tilt: 5.0)
+  street.road = Road { carriageway_width: 8.5, lane_widths: [1.5, 3.5, 3.5], length: 72 }
+  street.class.average = 18.0
+  stdout = """
+    Grid: 48 points along the road, 1.500 m apart, by 9 across
+
+                           Result     Target
+    Average illuminance     17.31 lx   18.00 lx  NOT MET
+    Minimum illuminance     10.38 lx    3.00 lx  met
+    Overall uniformity       0.59       0.40     met
+    Lengthwise uniformity    0.45       0.30     met
+
+    Class High street: NOT MET
+
+    """
+  with_tool(() => {
+    write_file("street.json", json.encode(street))
+    expect run_command("street.json -o out.ppm -s 1") == CommandResult { exit_code: 1, stdout }
+  })
+}
+
+test "a dim cycle lane doesn't drag the average down, and nor does an edge strip" with scenarios {
+  var street = single_row(y: -0.5, tilt: 5.0)
+  street.road = Road { carriageway_width: 9.5, lane_widths: [3.5, 3.5, 1.5], length: 72 }
+  street.class.average = 15.5
+  stdout = """
+    Grid: 48 points along the road, 1.500 m apart, by 9 across
+    Not studied: 0.5 m at each edge, which is in no lane
+
+                           Result     Target
+    Average illuminance     16.59 lx   15.50 lx  met
+    Minimum illuminance      9.14 lx    3.00 lx  met
+    Overall uniformity       0.55       0.40     met
+    Lengthwise uniformity    0.48       0.30     met
+
+    Class High street: met
+
+    """
+  with_tool(() => {
+    write_file("street.json", json.encode(street))
+    expect run_command("street.json -o out.ppm -s 1") == CommandResult { stdout }
   })
 }
 
