@@ -1,5 +1,8 @@
 import random
+import ./layout { Layout }
 import ./luminaire { Lux }
+import ./road { Length, Metres, Road }
+import ./samples { one_lamp }
 
 fn two_lanes() -> Grid {
   Grid { rows: [[2.0, 30.0], [8.0, 10.0], [5.0, 5.0], [4.0, 20.0], [12.0, 6.0], [9.0, 9.0]] }
@@ -65,6 +68,31 @@ test "the figures match a plain model" (lanes: LaneCount, columns: ColumnCount, 
     overall_uniformity: F64(darkest) / average,
     lengthwise_uniformity: worst_pair,
   }
+}
+
+type Millimetres = Int where 1 <= it <= 6000
+type Widths = List<Millimetres> where 1 <= it.size <= 12
+
+// The model walks across the lanes in steps of a third of a millimetre, and reads the nearest row.
+test "on any road, the average is that of the lanes' surface" (widths: Widths, spare: u16) {
+  street = Road {
+    carriageway_width: Metres.units(widths.sum() + Int(spare)),
+    lane_widths: widths.map(width => Length(Metres.units(width))),
+    length: 10,
+  }
+
+  grid = Grid.compute(Layout { ..Layout.parse(one_lamp), road: street })
+  var readings = List<F64>()
+  for lane, width in widths {
+    for step in 0..3 * width {
+      readings.push(grid.rows[3 * lane + step / width].sum() / 10.0)
+    }
+  }
+
+  expected = readings.sum() / F64(readings.size)
+  figures = Figures.of(grid)
+  expect (figures.average - expected).abs() <= 1e-10 * expected
+  expect figures.overall_uniformity == figures.minimum / figures.average
 }
 
 test "an unlit road has no uniformity" {
