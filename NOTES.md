@@ -1,9 +1,6 @@
 # Notes
 
 ## Open questions
-- **Should a narrow lane count for less in the average?** Every point counts equally, so a bright
-  cycle lane lifts the average as much as a traffic lane does, and can carry it past its target.
-  The alternative is to weight each lane by its width.
 - **How coarse may a table be?** Any step in C under 180 degrees is interpolated across. A
   smaller limit would catch more planes left out by mistake, but refuse some tables that are meant
   to be coarse.
@@ -19,6 +16,7 @@
 4. An intensity between my table's entries lies between the entries around it.
 5. The map has exactly one square for each grid point, at the scale that I asked for.
 6. A point has the legend's colour for its illuminance, and more light never gets a lower band.
+7. The average that I'm judged by counts each lane in proportion to its width.
 
 ## Other rules
 - The layout gives its class's four targets and spacing limit. No class is built in.

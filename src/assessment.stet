@@ -1,7 +1,7 @@
 // The four figures that a grid is judged by, and whether they meet a class's targets.
 import ./grid { Grid }
 import ./layout { LightingClass }
-import ./road { rows_per_lane }
+import ./road { rows_per_lane, total_millimetres }
 
 pub table Measure       | label: Str              | is_ratio: Bool {
   average               | "Average illuminance"   | false
@@ -19,6 +19,15 @@ spec fn ratio(lux: F64, reference: F64) -> F64 {
 
 spec fn evenness(line: [F64]) -> F64 { ratio(line.min() else 0.0, line.max() else 0.0) }
 
+// The lux of a row's points, times their lane's width over the mean width of the lanes.
+spec fn weighted_lux(grid: Grid, row: Int) -> F64 {
+  require 0 <= row < grid.rows.size
+
+  widths = grid.lane_widths
+  F64(widths[row / 3].units * widths.size) / F64(widths.sum(width => width.units))
+    * grid.rows[row].sum()
+}
+
 pub fn Figures.of(grid: Grid) -> Figures {
   // No point is darker than the minimum, and some point is that dark.
   claim every row in grid.rows {
@@ -29,10 +38,11 @@ pub fn Figures.of(grid: Grid) -> Figures {
     any lux in row { lux == result.minimum }
   }
 
-  // Every point counts, and counts equally.
+  // Every point counts, in proportion to its lane's width.
   claim identical(
     result.average,
-    grid.rows.sum(row => row.sum()) / F64(grid.rows.size * grid.rows[0].size),
+    range_list(0, grid.rows.size).sum(row => weighted_lux(grid, row))
+      / F64(grid.rows.size * grid.rows[0].size),
   )
 
   claim identical(result.overall_uniformity, ratio(result.minimum, result.average))
@@ -47,7 +57,7 @@ pub fn Figures.of(grid: Grid) -> Figures {
   }
 
   minimum = least(grid.rows.map(row => least(row)))
-  average = grid.rows.sum(row => row.sum()) / F64(grid.rows.size * grid.column_count())
+  average = surface_average(grid)
   by_lane = List.filled_by(grid.rows.size / rows_per_lane, lane => lane_uniformity(grid, lane))
 
   Figures {
@@ -56,6 +66,21 @@ pub fn Figures.of(grid: Grid) -> Figures {
     overall_uniformity: uniformity(minimum, average),
     lengthwise_uniformity: least(by_lane),
   }
+}
+
+// Lanes of equal width each have a weight of exactly 1, so weighing them adds no rounding.
+fn surface_average(grid: Grid) -> F64 {
+  widths = grid.lane_widths
+  total_width = F64(total_millimetres(widths))
+  var total = 0.0
+  for index, row in grid.rows {
+    invariant identical(total, range_list(0, index).sum(done => weighted_lux(grid, done)))
+
+    weight = F64(widths[index / rows_per_lane].units * widths.size) / total_width
+    total += weight * row.sum()
+  }
+
+  total / F64(grid.rows.size * grid.column_count())
 }
 
 fn lane_uniformity(grid: Grid, lane: Int) -> F64 {

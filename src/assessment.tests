@@ -5,7 +5,10 @@ import ./road { Length, Metres, Road }
 import ./samples { one_lamp }
 
 fn two_lanes() -> Grid {
-  Grid { rows: [[2.0, 30.0], [8.0, 10.0], [5.0, 5.0], [4.0, 20.0], [12.0, 6.0], [9.0, 9.0]] }
+  Grid {
+    lane_widths: [3.5, 3.5],
+    rows: [[2.0, 30.0], [8.0, 10.0], [5.0, 5.0], [4.0, 20.0], [12.0, 6.0], [9.0, 9.0]],
+  }
 }
 
 fn exactly_met() -> LightingClass {
@@ -24,6 +27,12 @@ test "the figures of a small grid, worked by hand" {
     == Figures { average: 10.0, minimum: 2.0, overall_uniformity: 0.2, lengthwise_uniformity: 0.5 }
 }
 
+test "a lane that's three times as wide counts three times as much, and only in the average" {
+  grid = Grid { lane_widths: [1.5, 4.5], rows: [[20.0], [20.0], [20.0], [4.0], [4.0], [4.0]] }
+  expect Figures.of(grid)
+    == Figures { average: 8.0, minimum: 4.0, overall_uniformity: 0.5, lengthwise_uniformity: 1.0 }
+}
+
 test "lengthwise uniformity is that of the worst lane, whichever it is" {
   var grid = two_lanes()
   grid.rows[each(1, 4)] = [16.0, 4.0]
@@ -32,7 +41,11 @@ test "lengthwise uniformity is that of the worst lane, whichever it is" {
 
 test "on a wide road, one odd point counts wherever it is" {
   (row, column, lux) = (each(0..24), each(0, 7, 15), each(2.0, 32.0))
-  var grid = Grid { rows: List.filled(24, List<Lux>.filled(16, 8.0)) }
+  var grid = Grid {
+    lane_widths: List.filled(8, 3.65),
+    rows: List.filled(24, List<Lux>.filled(16, 8.0)),
+  }
+
   grid.rows[row][column] = lux
   (average, minimum) = if lux == 2.0 { (7.984375, 2.0) } else { (8.0625, 8.0) }
   expect Figures.of(grid) == Figures {
@@ -47,7 +60,12 @@ type LaneCount = Int where 1 <= it <= 12
 type ColumnCount = Int where 1 <= it <= 40
 
 // The lux are whole numbers, so every sum is exact in any order.
-test "the figures match a plain model" (lanes: LaneCount, columns: ColumnCount, seed: u64) {
+test "with equal lanes, the figures match a plain model" (
+  lanes: LaneCount,
+  width: Length,
+  columns: ColumnCount,
+  seed: u64,
+) {
   var rng = random.new(seed)
   rows = List.filled_by(3 * lanes, _ => List.filled_by(columns, _ => 1 + rng.below(500)))
 
@@ -62,7 +80,12 @@ test "the figures match a plain model" (lanes: LaneCount, columns: ColumnCount, 
   }
 
   average = F64(total) / F64(3 * lanes * columns)
-  expect Figures.of(Grid { rows: rows.map(row => row.map(lux => Lux(F64(lux)))) }) == Figures {
+  grid = Grid {
+    lane_widths: List.filled(lanes, width),
+    rows: rows.map(row => row.map(lux => Lux(F64(lux)))),
+  }
+
+  expect Figures.of(grid) == Figures {
     average,
     minimum: F64(darkest),
     overall_uniformity: F64(darkest) / average,
@@ -96,7 +119,7 @@ test "on any road, the average is that of the lanes' surface" (widths: Widths, s
 }
 
 test "an unlit road has no uniformity" {
-  expect Figures.of(Grid { rows: [[0.0], [0.0], [0.0]] })
+  expect Figures.of(Grid { lane_widths: [3], rows: [[0.0], [0.0], [0.0]] })
     == Figures { average: 0.0, minimum: 0.0, overall_uniformity: 0.0, lengthwise_uniformity: 0.0 }
 }
 

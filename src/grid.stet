@@ -1,11 +1,11 @@
 // The maintained illuminance at every point of the grid.
 import ./layout { Layout }
 import ./luminaire { Luminaire, Lux }
+import ./road { Lanes }
 
 // Rows run along the road. The first is nearest to y = 0, and each lane has three.
-pub data Grid { rows: List<List<Lux>> }
-  where rows.size > 0,
-    rows.size % 3 == 0,
+pub data Grid { lane_widths: Lanes, rows: List<List<Lux>> }
+  where rows.size == 3 * lane_widths.size,
     rows[0].size > 0,
     every row in rows { row.size == rows[0].size }
 
@@ -19,6 +19,7 @@ fn share(layout: Layout, each: Luminaire, x: F64, y: F64) -> F64 {
 }
 
 pub fn Grid.compute(layout: Layout) -> Grid {
+  claim result.lane_widths == layout.road.lane_widths
   claim result.rows.size == 3 * layout.road.lane_widths.size
   claim every row in result.rows {
     row.size == layout.road.column_count(layout.class.max_spacing)
@@ -35,7 +36,8 @@ pub fn Grid.compute(layout: Layout) -> Grid {
   }
 
   xs = layout.road.column_positions(layout.class.max_spacing)
-  Grid { rows: layout.road.row_positions().map(y => compute_row(layout, xs, y)) }
+  rows = layout.road.row_positions().map(y => compute_row(layout, xs, y))
+  Grid { lane_widths: layout.road.lane_widths, rows }
 }
 
 fn compute_row(layout: Layout, xs: [F64], y: F64) -> List<Lux> {

@@ -8,7 +8,9 @@ fn ppm_of(picture: Picture) -> List<u8> {
 }
 
 // Each point is in a different band: 0 and 1 in the first row, then 2 and 3, and then 4 and 5.
-fn six_points() -> Grid { Grid { rows: [[0.0, 0.5], [1.0, 2.0], [3.0, 5.0]] } }
+fn six_points() -> Grid {
+  Grid { lane_widths: [3], rows: [[0.0, 0.5], [1.0, 2.0], [3.0, 5.0]] }
+}
 
 test "each point is a square, and the first row is at the bottom" {
   scale = each(1, 2, 5)

@@ -18,7 +18,7 @@ pub data Road { carriageway_width: Length, lane_widths: Lanes, length: Length }
 
 pub Road is Json
 
-fn total_millimetres(widths: [Length]) -> Int { widths.sum(width => width.units) }
+pub fn total_millimetres(widths: [Length]) -> Int { widths.sum(width => width.units) }
 
 // Returns the number of points along the road. Their spacing is the length divided by this.
 pub fn Road.column_count(self, max_spacing: Length) -> Int {
