@@ -1,5 +1,5 @@
 // These tests run the real main on a simulated machine.
-import json
+import json { Json }
 import server/scenarios {
   CommandResult, check_all_or_nothing, read_file, read_file_bytes, run_command, start_command,
   write_file,
@@ -131,6 +131,79 @@ test "a layout that can't be used exits with 2, and gets no report" with scenari
     stderr = "aiming: bad.json: \"maintenance_factor\": must be above 0 and at most 1\n"
     expect run_command("bad.json -o out.ppm") == CommandResult { exit_code: 2, stderr }
     expect read_file_bytes("out.ppm") is none
+  })
+}
+
+// A table as it's typed in, which needn't be a valid one.
+data Pasted is Json { c_angles: List<Int>, gamma_angles: List<F64>, candela: List<List<F64>> }
+
+// Returns the example's table, with just these of its rows.
+fn pasted(c_angles: [Int], rows: [Int]) -> Pasted {
+  whole = Layout.parse(high_street).types.get("street") else panic("the example has this type")
+  Pasted {
+    c_angles,
+    gamma_angles: whole.gamma_angles.map(gamma => F64(gamma)),
+    candela: rows.map(row => whole.candela[row].map(entry => F64(entry))),
+  }
+}
+
+fn eight_planes() -> Pasted {
+  pasted([0, 45, 90, 135, 180, 225, 270, 315, 360], [0, 1, 3, 5, 6, 7, 9, 11, 0])
+}
+
+// Returns a layout with this table on poles down the middle of the road.
+fn lit_by(intensities: Pasted) -> Text {
+  var street = single_row(y: 5.25, tilt: 0.0)
+  street.class.minimum = 6.0
+  street.class.overall_uniformity = 0.0
+  street.class.lengthwise_uniformity = 0.0
+  street.types = Map()
+  json.encode(street).replace(`"types":{}`, "\"types\":\{\"street\":{json.encode(intensities)}}")
+}
+
+// Runs a layout that has to be refused with no report and no new image, and returns the message.
+fn refusal(source: Str, options: Str = "") -> Text {
+  write_file("layout.json", source)
+  write_file("out.ppm", "an older image")
+  outcome = run_command("layout.json -o out.ppm {options}")
+  expect (outcome.exit_code, outcome.stdout) == (2, "")
+  expect read_file("out.ppm") == "an older image"
+  outcome.stderr
+}
+
+test "a table with planes missing is refused" with scenarios {
+  as_far_as_210 = pasted([0, 30, 60, 90, 120, 150, 180, 210], [0, 1, 2, 3, 4, 5, 6, 7])
+  every_third = pasted([0, 90, 180, 270], [0, 3, 6, 9])
+  source = lit_by(each(as_far_as_210, every_third))
+  with_tool(() => {
+    expect refusal(source).contains("c_angles must go right round in steps of at most 45")
+  })
+}
+
+test "a table whose C 360 row isn't its C 0 row is refused" with scenarios {
+  var intensities = eight_planes()
+  intensities.candela[8][3] = 2300.0
+  with_tool(() => {
+    expect refusal(lit_by(intensities)).contains("the C 360 row of candela must equal the C 0 row")
+  })
+}
+
+test "a table in steps of exactly 45 degrees is used" with scenarios {
+  stdout = """
+    Grid: 48 points along the road, 1.500 m apart, by 9 across
+
+                           Result     Target
+    Average illuminance     17.70 lx   10.00 lx  met
+    Minimum illuminance      7.90 lx    6.00 lx  met
+    Overall uniformity       0.44       0.00     met
+    Lengthwise uniformity    0.44       0.00     met
+
+    Class High street: met
+
+    """
+  with_tool(() => {
+    write_file("street.json", lit_by(eight_planes()))
+    expect run_command("street.json -o out.ppm -s 1") == CommandResult { stdout }
   })
 }
 
