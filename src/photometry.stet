@@ -58,12 +58,13 @@ spec fn IntensityTable.is_between_corners(self, plane: Int, cone: Int, value: F6
     and (value <= a or value <= b or value <= c or value <= d)
 }
 
-// Whether this plane and the next are close enough that no half of the luminaire lies between them.
+// Whether this plane and the next are at most 45 degrees apart, but for the rounding of their
+// angles.
 spec fn IntensityTable.is_near_next(self, plane: Int) -> Bool {
   require 0 <= plane < @c_angles.size
 
   next = if plane == @c_angles.size - 1 { 360.0 } else { F64(@c_angles[plane + 1]) }
-  next - @c_angles[plane] < 180.0
+  next - @c_angles[plane] <= 45.0 + 1e-13
 }
 
 // Interpolates linearly in both angles.
@@ -85,6 +86,11 @@ pub fn IntensityTable.intensity(self, c: CAngle, gamma: DownwardGamma) -> Candel
     blend(second[cones.from], second[cones.to], cones.fraction),
     planes.fraction,
   )
+}
+
+// C 0 and C 360 are one direction, so no table gives it two intensities.
+pub proof fn a_full_turn_changes_nothing(lamp: IntensityTable, gamma: DownwardGamma) {
+  claim lamp.intensity(360.0, gamma) == lamp.intensity(0.0, gamma)
 }
 
 // After the last plane comes the first one again, at 360 degrees.

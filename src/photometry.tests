@@ -81,14 +81,47 @@ test "half a table is refused, whichever half it is" {
   expect refusal(c_angles, "[0, 90]", "[[1, 2], [1, 2], [1, 2]]").contains("must go right round")
 }
 
-test "a table is accepted exactly when every direction is less than 90 degrees from a plane" {
+test "a table is accepted exactly when every direction is within 22.5 degrees of a plane" {
   // This is every choice of planes at multiples of 45 degrees, with or without one at 360.
   chosen = each(1..256)
   planes = [0, 45, 90, 135, 180, 225, 270, 315, 360].filter(c => {
     c == 0 or (chosen >> (c / 45 - 1)) & 1 == 1
   })
 
-  is_whole = every c in 0..360 { planes.any(plane => not (90 <= (c - plane).abs() <= 270)) }
+  is_whole = every c in 0..360 { planes.any(plane => not (23 <= (c - plane).abs() <= 337)) }
   reason = refusal("{planes}", "[0, 90]", "{planes.map(_ => [1, 2])}")
   if is_whole { expect reason == "" } else { expect reason.contains("must go right round") }
+}
+
+type Degrees = Decimal(12)
+type FirstStep = Degrees where 0 < it < 45
+
+fn refusal_of_planes(planes: [Degrees]) -> Text {
+  refusal("{planes}", "[0, 90]", "{planes.map(_ => [1, 2])}")
+}
+
+// As floats, 64.4 - 19.4 is a little over 45.
+test "a step of exactly 45 is allowed wherever it starts, and a larger one isn't" (
+  drawn: FirstStep,
+) {
+  first = each(Degrees(drawn), 19.4)
+  var planes: List<Degrees> = [0]
+  for step in 0..8 { planes.push(first + Degrees(45 * step)) }
+  expect refusal_of_planes(planes) == ""
+
+  planes[each(2..9)] += 0.000_000_000_001
+  expect refusal_of_planes(planes).contains("must go right round")
+}
+
+test "the step from the last plane round to 360 has the same limit" {
+  expect refusal_of_planes([0, 45, 90, 135, 180, 225, 270, 315]) == ""
+  expect refusal_of_planes([0, 45, 90, 135, 180, 225, 270, 314.999_999_999_999])
+    .contains("must go right round")
+}
+
+test "a C 360 row is accepted exactly when each entry is that of C 0" (entry: Candela) {
+  var rows = List.filled(9, List.filled(3, 100.0))
+  rows[each(0, 8)][each(0..3)] = each(F64(entry), 100.0, 100.000001)
+  reason = refusal("[0, 45, 90, 135, 180, 225, 270, 315, 360]", "[0, 90, 180]", "{rows}")
+  if rows[8] == rows[0] { expect reason == "" } else { expect reason.contains("the C 0 row") }
 }
