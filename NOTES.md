@@ -1,9 +1,6 @@
 # Notes
 
 ## Open questions
-- **How coarse may a table be?** Any step in C under 180 degrees is interpolated across. A
-  smaller limit would catch more planes left out by mistake, but refuse some tables that are meant
-  to be coarse.
 - **Should a huge job be refused?** Nothing limits the number of points or the image's size, so a
   slip in `max_spacing` or `--scale` can use up the memory or the disk.
 
@@ -17,6 +14,8 @@
 5. The map has exactly one square for each grid point, at the scale that I asked for.
 6. A point has the legend's colour for its illuminance, and more light never gets a lower band.
 7. The average that I'm judged by counts each lane in proportion to its width.
+8. No intensity is made up across more than 45 degrees of C, unless my table is one plane for all
+   round.
 
 ## Other rules
 - The layout gives its class's four targets and spacing limit. No class is built in.
@@ -29,8 +28,9 @@
 - Lengths are whole millimetres, up to 1,000 km. A finer one is refused, and not rounded.
 - A field of the layout that's misspelled, or given twice, is refused.
 - An intensity is at most 1e12 candela, and is interpolated linearly in C and in gamma.
-- A table is refused if it stops short of gamma 90, or has no C plane for 180 degrees or more,
-  wherever that gap is. No symmetry is guessed, except that one plane alone is the same all round.
+- No symmetry is guessed in a table, except that one plane alone is the same all round.
+- A step in C that's over 45 degrees by 1e-13 or less counts as exactly 45, so that rounding can't
+  refuse one such as 19.4 to 64.4.
 - A direction less than a billionth of a degree below a luminaire's horizontal counts as at it.
 - Where there's no light at all, on the road or along a lane's centre line, uniformity is 0.
 - A figure is compared with its target unrounded. It's printed rounded down, to two places or to as

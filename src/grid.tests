@@ -35,7 +35,9 @@ fn model_candela(kind: Kind, c: F64, gamma: F64) -> F64 {
 }
 
 fn table_for(kind: Kind) -> IntensityTable {
-  c_angles: List<photometry.CAngle> = [0.0, 40.0, 135.0, 270.0, 300.0]
+  c_angles: List<photometry.CAngle> = [
+    0.0, 40.0, 60.0, 100.0, 135.0, 180.0, 225.0, 270.0, 300.0, 325.0,
+  ]
   gamma_angles: List<photometry.Gamma> = [0.0, 10.0, 55.0, 100.0, 180.0]
   candela = c_angles.map(c => gamma_angles.map(g => photometry.Candela(model_candela(kind, c, g))))
   IntensityTable { c_angles, gamma_angles, candela }

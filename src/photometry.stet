@@ -16,12 +16,14 @@ pub data IntensityTable {
 }
   where rises_from_zero(c_angles), "c_angles must start at 0 and rise",
     c_angles.size == 1 or goes_right_round(c_angles),
-    "c_angles must go right round in steps of under 180, or be just [0] if all planes are alike",
+    "c_angles must go right round in steps of at most 45, or be just [0] if all planes are alike",
     rises_from_zero(gamma_angles), "gamma_angles must start at 0 and rise",
     gamma_angles[gamma_angles.size - 1] >= 90.0, "gamma_angles must reach 90",
     candela.size == c_angles.size, "candela needs one row for each C angle",
     every row in candela { row.size == gamma_angles.size },
-    "each row of candela needs one entry for each gamma angle"
+    "each row of candela needs one entry for each gamma angle",
+    c_angles[c_angles.size - 1] < 360.0 or candela[candela.size - 1] == candela[0],
+    "the C 360 row of candela must equal the C 0 row, since they're one plane"
 
 pub IntensityTable is Json
 
@@ -29,11 +31,15 @@ fn rises_from_zero(angles: [F64]) -> Bool {
   angles.size > 0 and angles[0] == 0.0 and every i in 1..angles.size { angles[i - 1] < angles[i] }
 }
 
-// A step of 180 degrees or more, counting the last one back to 360, means that half is missing.
+// As floats, 64.4 - 19.4 is a little over 45. The allowance covers that rounding and no more, so
+// the limit is exact for angles of up to 12 places.
+const max_c_step = 45.0 + 1e-13
+
+// The last step is the one back to 360.
 fn goes_right_round(angles: [F64]) -> Bool {
   angles.size > 0
-    and 360.0 - angles[angles.size - 1] < 180.0
-    and every i in 1..angles.size { angles[i] - angles[i - 1] < 180.0 }
+    and 360.0 - angles[angles.size - 1] <= max_c_step
+    and every i in 1..angles.size { angles[i] - angles[i - 1] <= max_c_step }
 }
 
 // The two neighbouring entries on either side of an angle, and how far it is from one to the other.
@@ -86,11 +92,6 @@ pub fn IntensityTable.intensity(self, c: CAngle, gamma: DownwardGamma) -> Candel
     blend(second[cones.from], second[cones.to], cones.fraction),
     planes.fraction,
   )
-}
-
-// C 0 and C 360 are one direction, so no table gives it two intensities.
-pub proof fn a_full_turn_changes_nothing(lamp: IntensityTable, gamma: DownwardGamma) {
-  claim lamp.intensity(360.0, gamma) == lamp.intensity(0.0, gamma)
 }
 
 // After the last plane comes the first one again, at 360 degrees.

@@ -1,15 +1,24 @@
 import json
 
-fn four_planes() -> IntensityTable {
+fn eight_planes() -> IntensityTable {
   IntensityTable {
-    c_angles: [0.0, 90.0, 180.0, 270.0],
+    c_angles: [0.0, 45.0, 90.0, 135.0, 180.0, 225.0, 270.0, 315.0],
     gamma_angles: [0.0, 60.0, 90.0],
-    candela: [[100.0, 400.0, 0.0], [100.0, 800.0, 40.0], [100.0, 300.0, 0.0], [100.0, 50.0, 8.0]],
+    candela: [
+      [100.0, 400.0, 0.0],
+      [100.0, 800.0, 40.0],
+      [100.0, 300.0, 0.0],
+      [100.0, 250.0, 1.0],
+      [100.0, 200.0, 2.0],
+      [100.0, 150.0, 3.0],
+      [100.0, 90.0, 4.0],
+      [100.0, 50.0, 8.0],
+    ],
   }
 }
 
 test "an entry's own angles give that entry" {
-  lamp = four_planes()
+  lamp = eight_planes()
   for plane, c in lamp.c_angles {
     for cone, gamma in lamp.gamma_angles {
       expect lamp.intensity(c, gamma) == lamp.candela[plane][cone]
@@ -18,24 +27,24 @@ test "an entry's own angles give that entry" {
 }
 
 test "between entries, the intensity is linear in each angle" {
-  expect four_planes().intensity(0.0, 15.0) == 175.0
-  expect four_planes().intensity(22.5, 60.0) == 500.0
-  expect four_planes().intensity(45.0, 75.0) == 310.0
+  expect eight_planes().intensity(0.0, 15.0) == 175.0
+  expect eight_planes().intensity(11.25, 60.0) == 500.0
+  expect eight_planes().intensity(22.5, 75.0) == 310.0
 }
 
 test "past the last plane, the table wraps round to the first" {
-  expect four_planes().intensity(315.0, 60.0) == 225.0
-  expect four_planes().intensity(360.0, 60.0) == 400.0
+  expect eight_planes().intensity(337.5, 60.0) == 225.0
+  expect eight_planes().intensity(360.0, 60.0) == 400.0
 }
 
 test "a table may have its own plane at 360 degrees" {
   lamp = IntensityTable {
-    c_angles: [0.0, 120.0, 240.0, 360.0],
+    c_angles: [0.0, 45.0, 90.0, 135.0, 180.0, 225.0, 270.0, 315.0, 360.0],
     gamma_angles: [0.0, 90.0],
-    candela: [[10.0, 10.0], [70.0, 70.0], [30.0, 30.0], [10.0, 10.0]],
+    candela: [10.0, 70.0, 70.0, 70.0, 70.0, 70.0, 70.0, 30.0, 10.0].map(level => [level, level]),
   }
 
-  expect lamp.intensity(300.0, 45.0) == 20.0
+  expect lamp.intensity(337.5, 45.0) == 20.0
   expect lamp.intensity(360.0, 45.0) == 10.0
 }
 
@@ -46,9 +55,9 @@ test "one plane is the same all round" (c: CAngle) {
 
 test "equal entries give exactly that intensity" (level: Candela, c: CAngle, gamma: DownwardGamma) {
   lamp = IntensityTable {
-    c_angles: [0.0, 70.0, 200.0],
+    c_angles: [0.0, 35.0, 70.0, 113.0, 157.0, 200.0, 241.0, 280.0, 323.0],
     gamma_angles: [0.0, 97.0],
-    candela: [[level, level], [level, level], [level, level]],
+    candela: List.filled(9, [level, level]),
   }
 
   expect lamp.intensity(c, gamma) == level
@@ -69,7 +78,8 @@ test "a table with a gap, or out of order, is refused" {
   expect refusal("[0]", "[]", "[[]]").contains("gamma_angles must start at 0 and rise")
   expect refusal("[0]", "[0, 90, 90]", "[[1, 2, 3]]").contains("must start at 0 and rise")
   expect refusal("[0]", "[0, 85]", "[[1, 2]]").contains("must reach 90")
-  expect refusal("[0, 120, 240]", "[0, 90]", "[[1, 2]]").contains("one row for each C angle")
+  expect refusal("[0, 45, 90, 135, 180, 225, 270, 315]", "[0, 90]", "[[1, 2]]")
+    .contains("one row for each C angle")
   expect refusal("[0]", "[0, 90]", "[[1]]").contains("one entry for each gamma angle")
   expect refusal("[0]", "[0, 90]", "[[1, -2]]").contains("must be from 0 to 1e12 candela")
   expect refusal("[0]", "[0, 181]", "[[1, 2]]").contains("must be from 0 to 180 degrees")
@@ -124,4 +134,19 @@ test "a C 360 row is accepted exactly when each entry is that of C 0" (entry: Ca
   rows[each(0, 8)][each(0..3)] = each(F64(entry), 100.0, 100.000001)
   reason = refusal("[0, 45, 90, 135, 180, 225, 270, 315, 360]", "[0, 90, 180]", "{rows}")
   if rows[8] == rows[0] { expect reason == "" } else { expect reason.contains("the C 0 row") }
+}
+
+test "no table that's accepted gives C 0 and C 360 two intensities" (
+  first: (Candela, Candela),
+  other: (Candela, Candela),
+  gamma: DownwardGamma,
+) {
+  count = each(8, 9)
+  var rows = List.filled(count, [other.0, other.1])
+  rows[0] = [first.0, first.1]
+  rows[count - 1] = each(rows[0], rows[1])
+  planes = List.filled_by(count, plane => 45 * plane)
+  text = "\{\"c_angles\": {planes}, \"gamma_angles\": [0, 90], \"candela\": {rows}}"
+  lamp = json.decode<IntensityTable>(text) catch _ { return }
+  expect lamp.intensity(360.0, gamma) == lamp.intensity(0.0, gamma)
 }
