@@ -188,6 +188,15 @@ test "a table whose C 360 row isn't its C 0 row is refused" with scenarios {
   })
 }
 
+test "a wrong table is named, even if no luminaire uses it" with scenarios {
+  footway = `"footway":{"c_angles":[0],"gamma_angles":[0,45,90],"candela":[[800,-600,0]]}`
+  source = json.encode(Layout.parse(high_street)).trim_suffix("}}") + ",{footway}}}"
+  with_tool(() => {
+    expect refusal(source)
+      == "aiming: layout.json: \"types.footway.candela[0][1]\": must be from 0 to 1e12 candela\n"
+  })
+}
+
 test "a table in steps of exactly 45 degrees is used" with scenarios {
   stdout = """
     Grid: 48 points along the road, 1.500 m apart, by 9 across
