@@ -1,3 +1,5 @@
+import json
+import system
 import ./samples { one_lamp }
 
 // Returns why the sample is refused once `from` is changed to `to`, or "" if it's accepted.
@@ -38,4 +40,68 @@ test "a number out of range is refused" {
     == `"road.length": must have at most 3 digits after the point`
   expect refusal(`"average": 5`, `"average": 1e999`).starts_with(`"class.average": `)
   expect refusal("0.4,", "40,") == `"class.overall_uniformity": must be from 0 to 1`
+}
+
+const good_table = `{"c_angles": [0], "gamma_angles": [0, 90], "candela": [[1, 2]]}`
+
+// Each kind of mistake in a table, with what its message has to say after the type's name.
+fn each_mistake() -> (Text, Text) {
+  nine_planes = good_table.replace("[0],", "[0, 45, 90, 135, 180, 225, 270, 315, 360],")
+  each(
+    (good_table.replace("2]]", "-2]]"), `.candela[0][1], line 10": must be from 0 to 1e12 candela`),
+    (good_table.replace("2]]", "1e999]]"), `.candela[0][1], line 10": is out of range`),
+    (good_table.replace("90", `"90"`), `.gamma_angles[1], line 10": must be a number`),
+    (good_table.replace("90", "85"), `, line 10": gamma_angles must reach 90`),
+    (good_table.replace("[0],", "[0, 90],"), `, line 10": c_angles must go right round in steps`),
+    (nine_planes.replace("2]]", "2]" + ", [1, 3]".repeat(8) + "]"), `, line 10": the C 360 row`),
+    (
+      good_table.replace("candela", "candel"),
+      `": line 10: candel isn't allowed here. Did you mean`,
+    ),
+    (good_table.replace("}", `, "candela": []}`), `.candela, line 10": appears twice`),
+    (good_table.replace(`"c_angles": [0],`, ""), `.c_angles, line 10": is needed`),
+    (Text("null"), `, line 10": is null`),
+    (Text("7"), `, line 10": must be an object`),
+  )
+}
+
+// Returns why the sample is refused with this type on line 10, between two that are right.
+fn refusal_with_type(name: Str, intensities: Str) -> Text {
+  refusal(
+    `"types": {`,
+    "\"types\": \{\"before\": {good_table},\n{json.quote(name)}: {intensities},\n",
+  )
+}
+
+test "whatever is wrong with a table, the message has its name, the place and the reason" (
+  name: Text,
+) {
+  if name is "before" | "globe" { return }
+
+  (intensities, rest) = each_mistake()
+  expect refusal_with_type(name, intensities)
+    .starts_with("\"types.{system.unquoted_line(name)}{rest}")
+}
+
+test "a type's name is given whole, whatever is in it" {
+  name: Text =
+    each("", "*", "types", "LED 3.5 m [new]", `12" globe \ 2`, "Straße", "long ".repeat(300))
+  (intensities, rest) = each_mistake()
+  expect refusal_with_type(name, intensities).starts_with("\"types.{name}{rest}")
+}
+
+test "a type that's given twice is named" {
+  expect refusal_with_type("before", good_table) == `"types.before, line 10": appears twice`
+}
+
+test "a table is named in a file that starts with a byte-order mark" {
+  source = "\u{feff}" + one_lamp.replace("[0, 90]", "[0, 85]")
+  reason = {
+    _ = Layout.parse(source)
+    Text("")
+  } catch e {
+    "{e}"
+  }
+
+  expect reason == `"types.globe, line 9": gamma_angles must reach 90`
 }
