@@ -27,6 +27,8 @@
 - A step in gamma may be any size.
 - Lengths are whole millimetres, up to 1,000 km. A finer one is refused, and not rounded.
 - A field of the layout that's misspelled, or given twice, is refused.
+- A message about a type's table gives its whole name, with JSON's escapes read and control
+  characters escaped. A file that isn't valid JSON gets a line and a column, and no type's name.
 - An intensity is at most 1e12 candela, and is interpolated linearly in C and in gamma.
 - No symmetry is guessed in a table, except that one plane alone is the same all round.
 - A step in C that's over 45 degrees by 1e-13 or less counts as exactly 45, so that rounding can't

@@ -80,7 +80,7 @@ test "whatever is wrong with a table, the message has its name, the place and th
 
   (intensities, rest) = each_mistake()
   expect refusal_with_type(name, intensities)
-    .starts_with("\"types.{system.unquoted_line(name)}{rest}")
+    .starts_with(system.unquoted_line("\"types.{name}{rest}"))
 }
 
 test "a type's name is given whole, whatever is in it" {

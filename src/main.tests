@@ -176,7 +176,8 @@ test "a table with planes missing is refused" with scenarios {
   every_third = pasted([0, 90, 180, 270], [0, 3, 6, 9])
   source = lit_by(each(as_far_as_210, every_third))
   with_tool(() => {
-    expect refusal(source).contains("c_angles must go right round in steps of at most 45")
+    expect refusal(source)
+      .contains(`"types.street": c_angles must go right round in steps of at most 45`)
   })
 }
 
@@ -184,7 +185,8 @@ test "a table whose C 360 row isn't its C 0 row is refused" with scenarios {
   var intensities = eight_planes()
   intensities.candela[8][3] = 2300.0
   with_tool(() => {
-    expect refusal(lit_by(intensities)).contains("the C 360 row of candela must equal the C 0 row")
+    expect refusal(lit_by(intensities))
+      .contains(`"types.street": the C 360 row of candela must equal the C 0 row`)
   })
 }
 
