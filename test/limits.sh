@@ -1,0 +1,41 @@
+#!/bin/sh
+# Runs jobs that are over the limits through the built program. Each has to be refused at once.
+set -eu
+
+# If a job isn't refused, this stops it from filling the disk.
+ulimit -f 2000
+
+# Writes a layout with one lane, given its length and its spacing.
+write_layout() {
+  cat > lane.json <<JSON
+{
+  "road": {"carriageway_width": 3.5, "lane_widths": [3.5], "length": $1},
+  "class": {
+    "name": "Lane", "max_spacing": $2, "average": 0, "minimum": 0,
+    "overall_uniformity": 0, "lengthwise_uniformity": 0
+  },
+  "maintenance_factor": 0.8,
+  "luminaires": [{"type": "globe", "x": 0.5, "y": 1.5, "height": 10}],
+  "types": {"globe": {"c_angles": [0], "gamma_angles": [0, 90], "candela": [[1000, 1000]]}}
+}
+JSON
+}
+
+# Runs it at a scale, and expects a refusal that has this number.
+expect_refusal() {
+  echo "--scale $1 should be refused with $2"
+  echo older > lane.ppm
+  code=0
+  timeout 20 "$PROGRAM" lane.json -o lane.ppm --scale "$1" > report 2> err || code=$?
+  cat err
+  test "$code" = 2
+  grep -qw "$2" err
+  test ! -s report
+  test "$(cat lane.ppm)" = older
+}
+
+write_layout 216 1.5
+expect_refusal 3200 760
+
+write_layout 1000000 0.3
+expect_refusal 1 10000002
