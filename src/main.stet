@@ -126,6 +126,16 @@ fn main() -> u8 {
   claim never uses files except [files.read, io.save_with]
   claim io.save_with.calls.size <= 1
 
+  // No grid is worked out, and no map is drawn, that's over the limits.
+  claim before Grid.compute(layout) {
+    3 * layout.road.lane_widths.size * layout.road.column_count(layout.class.max_spacing)
+      <= 10_000_000
+  }
+
+  claim before Picture.write_ppm(picture, _) {
+    picture.map.width() * picture.map.height() <= 250_000_000
+  }
+
   // A run exits with 0 only if the class is met, and with 1 only if it's missed.
   claim if run called { (result == 0) == (run returned true) }
   claim (result == 1) == (run returned false)
