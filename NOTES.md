@@ -1,8 +1,9 @@
 # Notes
 
 ## Open questions
-- **Should a huge job be refused?** Nothing limits the number of points or the image's size, so a
-  slip in `max_spacing` or `--scale` can use up the memory or the disk.
+- **Should the legend and the margin count towards the limit on pixels?** They don't, as the ticket
+  says, but they run the whole length of the map. So one lane of 9,999,999 points at `--scale 5` is
+  allowed, and saves 4.85 GB, of which the map is 0.75 GB.
 
 ## Rules that must always hold
 1. I'm told that a target is met only if my layout meets it, and that the class is met only if all
@@ -16,6 +17,7 @@
 7. The average that I'm judged by counts each lane in proportion to its width.
 8. No intensity is made up across more than 45 degrees of C, unless my table is one plane for all
    round.
+9. No run works out a grid or draws a map that's over the limits.
 
 ## Other rules
 - The layout gives its class's four targets and spacing limit. No class is built in.

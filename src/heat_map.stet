@@ -2,7 +2,7 @@
 import ./bands { Colour, band_of, colour_of }
 import ./grid { Grid }
 
-// The upper limit only keeps the longest road's width in pixels within an Int.
+// The upper limit only keeps a width in pixels within an Int. limits.stet has the one for users.
 pub type Scale = Int where 1 <= it <= 1_000_000_000
 
 pub data HeatMap { grid: read Grid, scale: Scale }

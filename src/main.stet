@@ -7,19 +7,22 @@ import ./grid { Grid }
 import ./heat_map { HeatMap, Scale }
 import ./layout { Layout }
 import ./legend { Legend }
+import ./limits { AskedScale }
 import ./picture { Picture }
 import ./report
 
 // Draws the light that a layout of luminaires puts on a road, and reports whether it meets the
 // road's lighting class. Exits with 0 if it does, and with 1 if it doesn't.
 data Options {
-  layout: cli.File,   // a JSON file with the road, the class, the luminaires and their tables
-  out: cli.File,      // where to save the PPM image
-  scale: Scale = 32,  // draw each grid point as N by N pixels
-  no_legend: Bool,    // save just the map, with no legend or margin
+  layout: cli.File,  // a JSON file with the road, the class, the luminaires and their tables
+  out: cli.File,  // where to save the PPM image
+  scale: AskedScale = AskedScale { pixels: 32 },  // draw each grid point as N by N pixels
+  no_legend: Bool,  // save just the map, with no legend or margin
 }
 
-Options is cli.Cli { layout as "LAYOUT", out as "-o --out", scale as "-s --scale" }
+Options is cli.Cli {
+  layout as "LAYOUT", out as "-o --out", scale as "-s --scale N"
+}
 
 // Each holds the message for the user.
 type Failure = bad_input(Text) | write_failed(Text)
@@ -47,7 +50,7 @@ fn is_report_file(path: Path) -> Bool {
   io.is_same_file(path, "/dev/stdout") catch io.Error { reason: :denied, .. } { false }
 }
 
-fn save_image(options: Options, grid: Grid) {
+fn save_image(options: Options, grid: Grid, scale: Scale) {
   // The image goes where it was asked for, but never over the layout or the report.
   claim before io.save_with(path, _, _) {
     path == options.out.path()
@@ -59,7 +62,7 @@ fn save_image(options: Options, grid: Grid) {
   claim if succeeds { io.save_with returned _ and Picture.write_ppm returned _ }
 
   picture = Picture {
-    map: HeatMap { grid, scale: options.scale },
+    map: HeatMap { grid, scale },
     legend: if options.no_legend { none } else { Legend.new() },
   }
 
@@ -91,17 +94,25 @@ fn run(options: Options) -> Bool {
 
   // So is the image, which has the scale that was asked for, and a legend unless that was declined.
   claim before Picture.write_ppm(picture, _) {
-    picture.map.scale == options.scale
+    picture.map.scale == options.scale.pixels
       and (picture.legend is none) == options.no_legend
       and any read_layout(_) returned layout { identical(picture.map.grid, Grid.compute(layout)) }
+  }
+
+  // No light is worked out for a job that's too large.
+  claim before Grid.compute(layout) {
+    any limits.check(checked, asked) returned _ {
+      identical(checked, layout) and asked == options.scale
+    }
   }
 
   // There's no report without an image.
   claim before io.with_stdout(_) { save_image returned _ }
 
   layout = read_layout(options.layout)
+  scale = limits.check(layout, options.scale) catch e { fail Failure.bad_input("{e}") }
   grid = Grid.compute(layout)
-  save_image(options, grid)
+  save_image(options, grid, scale)
 
   figures = Figures.of(grid)
   io.with_stdout(add => add(report.text(layout, grid, figures))) catch e {

@@ -229,6 +229,37 @@ test "the image is saved at the scale that's asked for" with scenarios {
   })
 }
 
+test "a map that's too large is refused, with the largest scale that fits" with scenarios {
+  scale = each("761", "3200", "1000000001", "9223372036854775808", "9".repeat(5000))
+  with_tool(() => {
+    expect refusal(
+      json.encode(Layout.parse(high_street)),
+      "--scale {scale} {each("", "--no-legend")}",
+    ) == "aiming: the map would have over 250000000 pixels: the largest --scale that fits is 760\n"
+  })
+}
+
+fn thousand_kilometres(max_spacing: road.Length) -> Text {
+  var street = Layout.parse(high_street)
+  street.road = Road { carriageway_width: 3.5, lane_widths: [3.5], length: 1_000_000 }
+  street.class.max_spacing = max_spacing
+  json.encode(street)
+}
+
+test "the default scale is refused too, and never lowered" with scenarios {
+  with_tool(() => {
+    expect refusal(thousand_kilometres(max_spacing: 12)).ends_with("--scale that fits is 31\n")
+  })
+}
+
+test "a grid that's too large is refused with its number of points, at any scale" with scenarios {
+  option = each("--scale 1", "", "--scale 99999999999999999999999")
+  with_tool(() => {
+    expect refusal(thousand_kilometres(max_spacing: 0.3), option)
+      == "aiming: the grid would have 10000002 points, and the limit is 10000000\n"
+  })
+}
+
 // A saved PPM file, as a viewer reads it.
 data Image { width: Int, height: Int, pixels: List<u8> }
 

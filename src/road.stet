@@ -29,6 +29,10 @@ pub fn Road.column_count(self, max_spacing: Length) -> Int {
   max(min_columns, @length.units.ceil_div(max_spacing.units))
 }
 
+pub fn Road.point_count(self, max_spacing: Length) -> Int {
+  rows_per_lane * @lane_widths.size * @column_count(max_spacing)
+}
+
 // Returns the width of the strip at each edge of the carriageway that's in no lane.
 pub fn Road.edge_strip(self) -> F64 {
   F64(@carriageway_width.units - total_millimetres(@lane_widths)) / 2000.0

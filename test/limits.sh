@@ -1,5 +1,5 @@
 #!/bin/sh
-# Runs jobs that are over the limits through the built program. Each has to be refused at once.
+# Runs jobs through the built program that are over the limits, and then the largest that isn't.
 set -eu
 
 # If a job isn't refused, this stops it from filling the disk.
@@ -39,3 +39,13 @@ expect_refusal 3200 760
 
 write_layout 1000000 0.3
 expect_refusal 1 10000002
+
+write_layout 1000000 0.001
+expect_refusal 1 3000000000
+
+# This has 9,999,999 points and 249,999,975 pixels, so the legend and the margin take it over the
+# limit for a map. They don't count.
+write_layout 999999.9 0.3
+expect_refusal 6 5
+"$PROGRAM" lane.json -o /dev/null --scale 5 > report
+grep -qx 'Grid: 3333333 points along the road, 0.300 m apart, by 3 across' report

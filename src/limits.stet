@@ -1,0 +1,59 @@
+// The limits on a job's size, which stop a slip from using up the memory or the disk.
+import ./heat_map { Scale }
+import ./layout { Layout }
+
+const max_points = 10_000_000
+const max_map_pixels = 250_000_000
+
+// A scale as it's typed, which may have any number of digits. One that's too large for a Size is
+// read as the largest Size, so that it gets the same refusal as any other that doesn't fit.
+pub data AskedScale { pixels: Size } where pixels >= 1
+
+pub AskedScale is Shown {
+  fn text(self) -> Text { "{@pixels}" }
+}
+
+pub AskedScale is FromText {
+  misfit = "has to be an integer of 1 or more"
+
+  fn read(text: Str) -> AskedScale? {
+    pixels = try text.trim_prefix("+").bytes.parse_size_clamped()
+    if pixels >= 1 { AskedScale { pixels } } else { none }
+  }
+}
+
+pub type TooLarge = grid(points: Int) | map(largest_scale: Int)
+
+pub TooLarge is Shown {
+  fn text(self) -> LogLine {
+    match self {
+      :grid(points) => "the grid would have {points} points, and the limit is {max_points}"
+      :map(scale) =>
+        "the map would have over {max_map_pixels} pixels: the largest --scale that fits is {scale}"
+    }
+  }
+}
+
+// Returns the scale that was asked for, if the job is within both limits.
+pub fn check(layout: Layout, asked: AskedScale) -> Scale {
+  spec road = layout.road
+  spec wanted = 3 * road.lane_widths.size * road.column_count(layout.class.max_spacing)
+  claim succeeds == (wanted <= 10_000_000 and wanted * asked.pixels * asked.pixels <= 250_000_000)
+  claim if succeeds { result == asked.pixels }
+
+  // A refusal gives the number of points if they're too many, and else the largest scale that fits.
+  claim (fails :grid(_)) == (wanted > 10_000_000)
+  claim if fails :grid(count) { count == wanted }
+  claim if fails :map(largest) {
+    largest >= 1
+      and wanted * largest * largest <= 250_000_000 < wanted * (largest + 1) * (largest + 1)
+  }
+
+  points = layout.road.point_count(layout.class.max_spacing)
+  if points > max_points { fail TooLarge.grid(points) }
+
+  largest_scale = (max_map_pixels / points).isqrt()
+  if asked.pixels > largest_scale { fail TooLarge.map(largest_scale) }
+
+  asked.pixels
+}
