@@ -1,9 +1,7 @@
 # Notes
 
 ## Open questions
-- **Should the legend and the margin count towards the limit on pixels?** They don't, as the ticket
-  says, but they run the whole length of the map. So one lane of 9,999,999 points at `--scale 5` is
-  allowed, and saves 4.85 GB, of which the map is 0.75 GB.
+None.
 
 ## Rules that must always hold
 1. I'm told that a target is met only if my layout meets it, and that the class is met only if all
@@ -17,7 +15,11 @@
 7. The average that I'm judged by counts each lane in proportion to its width.
 8. No intensity is made up across more than 45 degrees of C, unless my table is one plane for all
    round.
-9. No run works out a grid or draws a map that's over the limits.
+9. No run works out a grid or draws a map that's over the limits, for any design that it tries.
+10. A design that's chosen, written into my layout and run alone, meets the class and gives the same
+    report and image.
+11. No design tried with a wider spacing than the chosen one meets the class.
+12. Rows give the same light as their luminaires listed one by one, but for rounding.
 
 ## Other rules
 - The layout gives its class's four targets and spacing limit. No class is built in.
@@ -43,3 +45,10 @@
   or the file that the report is redirected to. If it can't be saved, no report is printed.
 - With a legend, the map starts 16 pixels from the image's top and left. The legend is the same size
   at every scale. A point exactly on one of its steps is in the band above.
+- The legend and the margin don't count towards the limit on pixels, however long the map is.
+- A row's luminaires may stand beyond the 1,000 km that a listed luminaire's `x` is held to. A
+  staggered one may stand on a half millimetre, and isn't rounded.
+- A staggered row with no pole in reach of the study has no luminaires, and isn't refused.
+- `null` isn't a way to leave out a field.
+- With `--spacings`, the layout still needs its `pole_spacing`, but no limit is checked against it.
+- Tilts are compared as numbers, so `5,5.0` and `0,-0` are refused. Neither option allows spaces.
