@@ -1,6 +1,6 @@
 // The maintained illuminance at every point of the grid.
 import ./layout { Layout }
-import ./luminaire { Luminaire, Lux }
+import ./luminaire { Aimed, Lux }
 import ./road { Lanes }
 
 // Rows run along the road. The first is nearest to y = 0, and each lane has three.
@@ -13,9 +13,9 @@ pub fn Grid.column_count(self) -> Int { @rows[0].size }
 
 // What one luminaire adds at a point, by its own type's table and less maintenance. Only the claims
 // call this. It isn't a spec function, since they need to say that it returns.
-fn share(layout: Layout, each: Luminaire, x: F64, y: F64) -> F64 {
+fn share(layout: Layout, each: Aimed, x: F64, y: F64) -> F64 {
   intensities = layout.types.get(each.type_name) else return 0.0
-  layout.maintenance_factor * each.aim().illuminance(intensities, x, y)
+  layout.maintenance_factor * each.illuminance(intensities, x, y)
 }
 
 pub fn Grid.compute(layout: Layout) -> Grid {
@@ -30,37 +30,37 @@ pub fn Grid.compute(layout: Layout) -> Grid {
     every column, x in layout.road.column_positions(layout.class.max_spacing) {
       identical(
         F64(result.rows[row][column]),
-        layout.luminaires.sum(each => share(layout, each, x, y)),
+        layout.aim_all().sum(each => share(layout, each, x, y)),
       )
     }
   }
 
   xs = layout.road.column_positions(layout.class.max_spacing)
-  rows = layout.road.row_positions().map(y => compute_row(layout, xs, y))
+  luminaires = layout.aim_all()
+  rows = layout.road.row_positions().map(y => compute_row(layout, luminaires, xs, y))
   Grid { lane_widths: layout.road.lane_widths, rows }
 }
 
-fn compute_row(layout: Layout, xs: [F64], y: F64) -> List<Lux> {
+fn compute_row(layout: Layout, luminaires: [Aimed], xs: [F64], y: F64) -> List<Lux> {
   claim result.size == xs.size
   claim every x in xs {
-    every each in layout.luminaires { share(layout, each, x, y) returns _ }
+    every each in luminaires { share(layout, each, x, y) returns _ }
   }
 
   claim every column, x in xs {
-    identical(F64(result[column]), layout.luminaires.sum(each => share(layout, each, x, y)))
+    identical(F64(result[column]), luminaires.sum(each => share(layout, each, x, y)))
   }
 
   var row = List<Lux>.filled(xs.size, 0.0)
-  for index, each in layout.luminaires {
+  for index, each in luminaires {
     invariant every x in xs {
-      every done in layout.luminaires[..index] { share(layout, done, x, y) returns _ }
+      every done in luminaires[..index] { share(layout, done, x, y) returns _ }
     }
 
     invariant every at, x in xs {
-      identical(F64(row[at]), layout.luminaires[..index].sum(done => share(layout, done, x, y)))
+      identical(F64(row[at]), luminaires[..index].sum(done => share(layout, done, x, y)))
     }
 
-    aimed = each.aim()
     intensities = layout.types.get(each.type_name) else panic("Layout.parse checks each type")
     spec earlier = row
     for column, x in xs {
@@ -72,7 +72,7 @@ fn compute_row(layout: Layout, xs: [F64], y: F64) -> List<Lux> {
       // The columns that are still to come don't have this luminaire's light yet.
       invariant every at in column..xs.size { identical(row[at], earlier[at]) }
 
-      row[column] += layout.maintenance_factor * aimed.illuminance(intensities, x, y)
+      row[column] += layout.maintenance_factor * each.illuminance(intensities, x, y)
     }
   }
 

@@ -1,7 +1,7 @@
 // The layout file, which holds all that's known about one road and its lighting.
 import json { Json }
 import system
-import ./luminaire { Luminaire }
+import ./luminaire { Aimed, Luminaire }
 import ./photometry { IntensityTable }
 import ./road { Length, Road }
 
@@ -28,6 +28,9 @@ pub data Layout {
 }
 
 Layout is Json
+
+// Returns every luminaire that lights the road.
+pub fn Layout.aim_all(self) -> List<Aimed> { @luminaires.map(each => each.aim()) }
 
 pub data UnknownType { index: Int, name: Text }
 

@@ -23,12 +23,16 @@ pub data Luminaire {
 pub Luminaire is Json { type_name as "type" }
 
 // A luminaire with its rotations worked out, ready to be used for many points.
-pub type Aimed { position: Vec3<F64>, road_to_own_axes: Mat3<F64> }
+pub type Aimed { pub readonly type_name: Text, position: Vec3<F64>, road_to_own_axes: Mat3<F64> }
 
 pub fn Luminaire.aim(self) -> Aimed {
   // The tilt comes first, so that it turns with the luminaire.
   own_axes_to_road = turn(vec3(0.0, 0.0, 1.0), @rotation).times(turn(vec3(1.0, 0.0, 0.0), @tilt))
-  Aimed { position: vec3(@x, @y, F64(@height)), road_to_own_axes: own_axes_to_road.transpose() }
+  Aimed {
+    type_name: @type_name,
+    position: vec3(@x, @y, F64(@height)),
+    road_to_own_axes: own_axes_to_road.transpose(),
+  }
 }
 
 // Unlike a quaternion, this is exact at each quarter turn.
