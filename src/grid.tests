@@ -1,8 +1,9 @@
 import math { pi }
 import ./luminaire { Luminaire }
 import ./photometry { IntensityTable }
+import ./pole_row { PoleRow }
 import ./road { Road }
-import ./samples { one_lamp }
+import ./samples { one_lamp, street_in_rows }
 
 test "the point under a lamp gets its intensity over the height squared, less maintenance" {
   grid = Grid.compute(Layout.parse(one_lamp))
@@ -86,4 +87,50 @@ test "every point matches a plain model" (poles: List<Pole>) {
       expect (grid.rows[row][column] - expected).abs() <= 1e-9 * (1.0 + expected)
     }
   }
+}
+
+type Spacing = Int where 5 <= it <= 200
+
+test "rows give the same light as their luminaires listed one by one" (
+  poles: List<(Pole, Bool)>,
+  spacing: Spacing,
+) {
+  if poles.is_empty() { return }
+
+  var in_rows = street_in_rows()
+  in_rows.road = Road { carriageway_width: 6, lane_widths: [6], length: 15 }
+  in_rows.luminaires = [Luminaire { type_name: "street", x: 3.0, y: 1.0, height: 6 }]
+  in_rows.pole_spacing = road.Metres(spacing)
+  in_rows.pole_rows = poles.map(((pole, staggered)) => PoleRow {
+    type_name: "street",
+    y: F64(pole.y),
+    height: road.Metres(pole.height),
+    tilt: F64(pole.tilt),
+    rotation: F64(pole.rotation),
+    staggered,
+  })
+
+  var listed = copy in_rows.listed()
+  for PoleRow { type_name, y, height, tilt, rotation, staggered } in in_rows.rows() {
+    for multiple in -40..40 {
+      x = (F64(multiple) + if staggered { 0.5 } else { 0.0 }) * F64(spacing)
+      if -10.0 * F64(height) <= x <= 15.0 + 10.0 * F64(height) {
+        listed.push(Luminaire { type_name, x, y, height, tilt, rotation })
+      }
+    }
+  }
+
+  expect in_rows.luminaires_in_rows() == listed.size - 1
+  expect Grid.compute(in_rows)
+    == Grid.compute(Layout { ..in_rows, luminaires: listed, pole_rows: none, pole_spacing: none })
+}
+
+test "a row lights the road from beyond the range of a listed luminaire's x" {
+  var tall = Layout.parse(one_lamp)
+  tall.luminaires = none
+  tall.pole_rows = [PoleRow { type_name: "globe", y: 1.5, height: 1_000_000 }]
+  tall.pole_spacing = 1_000_000
+  distances = List.filled_by(21, pole => (F64(pole - 10) * 1e6 - 0.5).hypot(1e6))
+  expected = distances.sum(distance => 0.8 * 1000.0 * 1e6 / distance.powi(3))
+  expect (Grid.compute(tall).rows[1][0] - expected).abs() <= 1e-12 * expected
 }

@@ -3,6 +3,7 @@ import json { Json }
 import system
 import ./luminaire { Aimed, Luminaire }
 import ./photometry { IntensityTable }
+import ./pole_row { PoleRow }
 import ./road { Length, Road }
 
 pub type MaintenanceFactor = F64 where 0.0 < it <= 1.0, "must be above 0 and at most 1"
@@ -19,23 +20,55 @@ pub data LightingClass {
   lengthwise_uniformity: RatioTarget,
 }
 
+pub type PoleRows = List<PoleRow> where it.size > 0, "needs at least one row"
+
+// Layout.parse checks which of the optional fields may be left out.
 pub data Layout {
   road: Road,
   class: LightingClass,
   maintenance_factor: MaintenanceFactor,
-  luminaires: List<Luminaire>,
+  luminaires: List<Luminaire>? = none,
+  pole_rows: PoleRows? = none,
+  pole_spacing: Length? = none,
   types: Map<Text, IntensityTable>,
 }
 
-Layout is Json
+Layout is Json { null_is_none = false }
+
+pub fn Layout.listed(self) -> [Luminaire] {
+  if @luminaires is some(luminaires) { luminaires } else { [] }
+}
+
+pub fn Layout.rows(self) -> [PoleRow] {
+  if @pole_rows is some(rows) { rows } else { [] }
+}
+
+pub fn Layout.luminaires_in_rows(self) -> Int {
+  spacing = @pole_spacing else return 0
+  @rows().sum(row => row.luminaire_count(spacing, @road.length))
+}
 
 // Returns every luminaire that lights the road.
-pub fn Layout.aim_all(self) -> List<Aimed> { @luminaires.map(each => each.aim()) }
+pub fn Layout.aim_all(self) -> List<Aimed> {
+  listed = @listed().map(each => each.aim())
+  spacing = @pole_spacing else return listed
+  listed + @rows().flat_map(row => row.aim_all(spacing, @road.length))
+}
 
-pub data UnknownType { index: Int, name: Text }
+pub table MissingField | message: LogLine {
+  luminaires           | "\"luminaires\": is needed"
+  pole_rows            | "\"pole_rows\": is needed with pole_spacing"
+  pole_spacing         | "\"pole_spacing\": is needed with pole_rows"
+}
+
+pub MissingField is Shown {
+  fn text(self) -> LogLine { @message }
+}
+
+pub data UnknownType { list: LogLine, index: Int, name: Text }
 
 pub UnknownType is Shown {
-  fn text(self) -> LogLine { "\"luminaires[{@index}].type\": {@name} isn't in types" }
+  fn text(self) -> LogLine { "\"{@list}[{@index}].type\": {@name} isn't in types" }
 }
 
 pub data BadTable { type_name: Text, error: json.Error }
@@ -45,6 +78,13 @@ pub BadTable is Shown {
   fn text(self) -> LogLine {
     system.unquoted_line("{@error}".replace_first("types.*", "types.{@type_name}"))
   }
+}
+
+pub data BadRow { error: json.Error }
+
+// The reader's message for a log leaves out the name of a field that a row doesn't have, such as x.
+pub BadRow is Shown {
+  fn text(self) -> LogLine { system.unquoted_line(@error.public_message()) }
 }
 
 // Returns the type whose table an error is in. The error's own path won't do, since it cuts a long
@@ -64,17 +104,39 @@ fn type_at_fault(source: [u8], error: json.Error) -> Text? {
 
 pub fn Layout.parse(source: [u8]) -> Layout {
   claim if succeeds {
-    every each in result.luminaires { result.types.has(each.type_name) }
+    every each in result.listed() { result.types.has(each.type_name) }
   }
+
+  claim if succeeds {
+    every row in result.rows() { result.types.has(row.type_name) }
+  }
+
+  claim if succeeds { (result.pole_rows is none) == (result.pole_spacing is none) }
 
   // This is strict, so that a misspelled "tilt" isn't taken for no tilt.
   layout = json.decode_strict<Layout>(source, accepts_non_finite: false) catch error {
     if type_at_fault(source, error) is some(type_name) { fail BadTable { type_name, error } }
+    if error.path.starts_with("pole_rows[") { fail BadRow { error } }
     fail error
   }
 
-  for index, each in layout.luminaires {
-    if not layout.types.has(each.type_name) { fail UnknownType { index, name: each.type_name } }
+  if layout.pole_rows is none {
+    if layout.pole_spacing is not none { fail MissingField.pole_rows }
+    if layout.luminaires is none { fail MissingField.luminaires }
+  } else if layout.pole_spacing is none {
+    fail MissingField.pole_spacing
+  }
+
+  for index, each in layout.listed() {
+    if not layout.types.has(each.type_name) {
+      fail UnknownType { list: "luminaires", index, name: each.type_name }
+    }
+  }
+
+  for index, row in layout.rows() {
+    if not layout.types.has(row.type_name) {
+      fail UnknownType { list: "pole_rows", index, name: row.type_name }
+    }
   }
 
   layout

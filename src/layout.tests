@@ -11,7 +11,7 @@ fn refusal(from: Str, to: Str) -> Text {
 test "a layout is read, and a rotation that's left out is 0" {
   layout = Layout.parse(one_lamp)
   expect layout.class.max_spacing == 3
-  expect layout.luminaires
+  expect layout.listed()
     == [Luminaire { type_name: "globe", x: 0.5, y: 1.5, height: 10, tilt: 0.0, rotation: 0.0 }]
 }
 
@@ -40,6 +40,56 @@ test "a number out of range is refused" {
     == `"road.length": must have at most 3 digits after the point`
   expect refusal(`"average": 5`, `"average": 1e999`).starts_with(`"class.average": `)
   expect refusal("0.4,", "40,") == `"class.overall_uniformity": must be from 0 to 1`
+}
+
+const one_row = `"pole_spacing": 30, "pole_rows": [{"type": "globe", "y": 0, "height": 8}],`
+
+// Returns why the sample is refused with a row added, in which `from` is changed to `to`.
+fn row_refusal(from: Str, to: Str) -> Text {
+  refusal(`"types"`, one_row.replace(from, to) + ` "types"`)
+}
+
+test "a row is read, and is level, unturned and not staggered unless it says so" {
+  layout = Layout.parse(one_lamp.replace(`"types"`, one_row + ` "types"`))
+  expect layout.pole_spacing == 30
+  expect layout.rows() == [
+    PoleRow { type_name: "globe", y: 0.0, height: 8, tilt: 0.0, rotation: 0.0, staggered: false },
+  ]
+}
+
+test "rows and their spacing come together" {
+  expect row_refusal(`"pole_spacing": 30,`, "") == `"pole_spacing": is needed with pole_rows`
+  expect row_refusal(one_row, `"pole_spacing": 30,`) == `"pole_rows": is needed with pole_spacing`
+  expect row_refusal(one_row, `"pole_spacing": 30, "pole_rows": [],`)
+    == `"pole_rows": needs at least one row`
+  expect row_refusal(one_row, `"pole_rows": null,`) == `"pole_rows": is null`
+  expect row_refusal("30", "0") == `"pole_spacing": must be above 0 and at most 1000000 metres`
+  expect row_refusal("30", "30.0001")
+    == `"pole_spacing": must have at most 3 digits after the point`
+}
+
+test "a row is checked as a luminaire is" {
+  expect row_refusal("globe", "orb") == `"pole_rows[0].type": orb isn't in types`
+  expect row_refusal(`"y": 0,`, "") == `"pole_rows[0].y": is needed`
+  expect row_refusal("8", "0")
+    == `"pole_rows[0].height": must be above 0 and at most 1000000 metres`
+  expect row_refusal("8", `8, "tilt": 181`)
+    == `"pole_rows[0].tilt": must be from -180 to 180 degrees`
+  expect row_refusal("8", `8, "rotation": 361`)
+    == `"pole_rows[0].rotation": must be from -360 to 360 degrees`
+  expect row_refusal("8", `8, "staggered": 1`) == `"pole_rows[0].staggered": must be true or false`
+}
+
+test "a row has no x" {
+  expect row_refusal("8", `8, "x": 0`)
+    == `"pole_rows[0].x": line 9: the name at column 76 isn't allowed here`
+}
+
+test "luminaires may be left out only if there are rows" {
+  listed = one_lamp.lines()[7]
+  expect refusal(listed, one_row) == ""
+  expect refusal(listed, "") == `"luminaires": is needed`
+  expect refusal(listed, `"luminaires": null,`) == `"luminaires": is null`
 }
 
 const good_table = `{"c_angles": [0], "gamma_angles": [0, 90], "candela": [[1, 2]]}`

@@ -35,6 +35,11 @@ pub fn Luminaire.aim(self) -> Aimed {
   }
 }
 
+// Returns the same luminaire at another place along the road.
+pub fn Aimed.moved_to(self, x: F64) -> Aimed {
+  Aimed { ..self, position: vec3(x, @position.y, @position.z) }
+}
+
 // Unlike a quaternion, this is exact at each quarter turn.
 fn turn(axis: Vec3<F64>, degrees: F64) -> Mat3<F64> {
   Mat3.from_axis_cos_sin(axis, space.direction_from_degrees(degrees))

@@ -7,7 +7,7 @@ import server/scenarios {
 import ./bands { Colour }
 import ./luminaire { Luminaire }
 import ./road { Road }
-import ./samples { legend_steps, one_lamp }
+import ./samples { high_street, legend_steps, one_lamp, street_in_rows }
 
 fn with_tool(scene: fn()) {
   scenarios.run(main, autostart: false, files: [("lane.json", one_lamp)], scene)
@@ -34,7 +34,6 @@ test "a layout that meets its class exits with 0" with scenarios {
 }
 
 const readme: [u8] = embed "../README.md"
-const high_street: [u8] = embed "../examples/high-street.json"
 
 test "README.md's example prints the report that's shown there" with scenarios {
   page = readme.utf8() else panic("README.md is text")
@@ -51,7 +50,7 @@ test "README.md's example prints the report that's shown there" with scenarios {
 // The example, with all of its poles in one line.
 fn single_row(y: luminaire.Coordinate, tilt: luminaire.Tilt) -> Layout {
   var street = Layout.parse(high_street)
-  for edit each in street.luminaires { each = Luminaire { ..each, y, tilt, rotation: 0.0 } }
+  street.luminaires = street.listed().map(each => Luminaire { ..each, y, tilt, rotation: 0.0 })
   street
 }
 
@@ -373,4 +372,26 @@ test "a reader that goes away ends the tool with 141" with scenarios {
     process.close_output()
     expect process.wait_for_exit(1m) == 141
   })
+}
+
+fn run_on(street: Layout, options: Str = "") -> CommandResult {
+  write_file("layout.json", json.encode(street))
+  run_command("layout.json -o out.ppm {options}")
+}
+
+test "rows light the road, and the report counts their luminaires" with scenarios {
+  stdout = """
+    Luminaires in rows: 8, spaced 48 m
+    Grid: 48 points along the road, 1.500 m apart, by 9 across
+
+                           Result     Target
+    Average illuminance     15.59 lx   10.00 lx  met
+    Minimum illuminance      8.04 lx    3.00 lx  met
+    Overall uniformity       0.51       0.40     met
+    Lengthwise uniformity    0.30       0.30     met
+
+    Class High street: met
+
+    """
+  with_tool(() => { expect run_on(street_in_rows()) == CommandResult { stdout } })
 }

@@ -3,6 +3,7 @@ import printf
 import ./assessment { Comparison, Figures }
 import ./grid { Grid }
 import ./layout { Layout }
+import ./road { Length }
 
 pub fn text(layout: Layout, grid: Grid, figures: Figures) -> Text {
   // The last word is on the class, which is met exactly when all four targets are.
@@ -51,9 +52,12 @@ fn lines_of(layout: Layout, grid: Grid, figures: Figures) -> List<Text> {
 fn describe_grid(layout: Layout, grid: Grid) -> List<Text> {
   columns = grid.column_count()
   spacing = (F64(layout.road.length) / F64(columns)).to_fixed(3)
-  var lines: List<Text> = [
-    "Grid: {columns} points along the road, {spacing} m apart, by {grid.rows.size} across",
-  ]
+  var lines = List<Text>()
+  if layout.pole_spacing is some(pole_spacing) {
+    lines.push("Luminaires in rows: {layout.luminaires_in_rows()}, spaced {metres(pole_spacing)} m")
+  }
+
+  lines.push("Grid: {columns} points along the road, {spacing} m apart, by {grid.rows.size} across")
 
   strip = layout.road.edge_strip()
   if strip > 0.0 {
@@ -62,6 +66,8 @@ fn describe_grid(layout: Layout, grid: Grid) -> List<Text> {
 
   lines
 }
+
+fn metres(length: Length) -> Text { length.text().without_trailing_zeros() }
 
 fn comparison_line(comparison: Comparison) -> Text {
   claim judges(result, comparison.measure.label, comparison.value >= comparison.target)

@@ -1,5 +1,7 @@
 // Samples that the tests of several modules share.
+import ./layout { Layout }
 import ./luminaire { Lux }
+import ./pole_row { PoleRow }
 
 // One lamp of 1,000 candela in every direction, 10 m above the first point in the middle of a lane.
 pub const one_lamp = """
@@ -14,6 +16,15 @@ pub const one_lamp = """
     "types": \{"globe": \{"c_angles": [0], "gamma_angles": [0, 90], "candela": [[1000, 1000]]}}
   }
   """
+
+pub const high_street: [u8] = embed "../examples/high-street.json"
+
+// The example, with a row on each kerb in place of its listed luminaires.
+pub fn street_in_rows() -> Layout {
+  near = PoleRow { type_name: "street", y: -0.5, height: 7, tilt: 5.0 }
+  far = PoleRow { ..near, y: 11.0, rotation: 180.0, staggered: true }
+  Layout { ..Layout.parse(high_street), luminaires: none, pole_rows: [near, far], pole_spacing: 48 }
+}
 
 // The lux that a reader sees under the legend's swatches.
 pub const legend_steps: [Lux] = [
