@@ -1,7 +1,7 @@
 // The maintained illuminance at every point of the grid.
 import ./layout { Layout }
 import ./luminaire { Aimed, Lux }
-import ./road { Lanes }
+import ./road { Lanes, column_positions }
 
 // Rows run along the road. The first is nearest to y = 0, and each lane has three.
 pub data Grid { lane_widths: Lanes, rows: List<List<Lux>> }
@@ -21,13 +21,11 @@ fn share(layout: Layout, each: Aimed, x: F64, y: F64) -> F64 {
 pub fn Grid.compute(layout: Layout) -> Grid {
   claim result.lane_widths == layout.road.lane_widths
   claim result.rows.size == 3 * layout.road.lane_widths.size
-  claim every row in result.rows {
-    row.size == layout.road.column_count(layout.class.max_spacing)
-  }
+  claim every row in result.rows { row.size == layout.column_count() }
 
   // Each point has the light of every luminaire, once, however far away it is.
   claim every row, y in layout.road.row_positions() {
-    every column, x in layout.road.column_positions(layout.class.max_spacing) {
+    every column, x in column_positions(layout.study_length(), layout.class.max_spacing) {
       identical(
         F64(result.rows[row][column]),
         layout.aim_all().sum(each => share(layout, each, x, y)),
@@ -35,7 +33,7 @@ pub fn Grid.compute(layout: Layout) -> Grid {
     }
   }
 
-  xs = layout.road.column_positions(layout.class.max_spacing)
+  xs = column_positions(layout.study_length(), layout.class.max_spacing)
   luminaires = layout.aim_all()
   rows = layout.road.row_positions().map(y => compute_row(layout, luminaires, xs, y))
   Grid { lane_widths: layout.road.lane_widths, rows }

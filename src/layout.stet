@@ -4,7 +4,7 @@ import system
 import ./luminaire { Aimed, Luminaire }
 import ./photometry { IntensityTable }
 import ./pole_row { PoleRow }
-import ./road { Length, Road }
+import ./road { Length, Road, rows_per_lane }
 
 pub type MaintenanceFactor = F64 where 0.0 < it <= 1.0, "must be above 0 and at most 1"
 pub type LuxTarget = F64 where it >= 0.0 and it.is_finite(), "can't be negative"
@@ -43,19 +43,28 @@ pub fn Layout.rows(self) -> [PoleRow] {
   if @pole_rows is some(rows) { rows } else { [] }
 }
 
+pub fn Layout.study_length(self) -> Length {
+  @road.length else @pole_spacing else panic("Layout.parse checks that there's one or the other")
+}
+
+pub fn Layout.column_count(self) -> Int { road.column_count(@study_length(), @class.max_spacing) }
+
+pub fn Layout.point_count(self) -> Int { rows_per_lane * @road.lane_widths.size * @column_count() }
+
 pub fn Layout.luminaires_in_rows(self) -> Int {
   spacing = @pole_spacing else return 0
-  @rows().sum(row => row.luminaire_count(spacing, @road.length))
+  @rows().sum(row => row.luminaire_count(spacing, @study_length()))
 }
 
 // Returns every luminaire that lights the road.
 pub fn Layout.aim_all(self) -> List<Aimed> {
   listed = @listed().map(each => each.aim())
   spacing = @pole_spacing else return listed
-  listed + @rows().flat_map(row => row.aim_all(spacing, @road.length))
+  listed + @rows().flat_map(row => row.aim_all(spacing, @study_length()))
 }
 
 pub table MissingField | message: LogLine {
+  length               | "\"road.length\": is needed"
   luminaires           | "\"luminaires\": is needed"
   pole_rows            | "\"pole_rows\": is needed with pole_spacing"
   pole_spacing         | "\"pole_spacing\": is needed with pole_rows"
@@ -112,6 +121,9 @@ pub fn Layout.parse(source: [u8]) -> Layout {
   }
 
   claim if succeeds { (result.pole_rows is none) == (result.pole_spacing is none) }
+  claim if succeeds {
+    result.road.length is not none or result.pole_spacing is not none
+  }
 
   // This is strict, so that a misspelled "tilt" isn't taken for no tilt.
   layout = json.decode_strict<Layout>(source, accepts_non_finite: false) catch error {
@@ -122,6 +134,7 @@ pub fn Layout.parse(source: [u8]) -> Layout {
 
   if layout.pole_rows is none {
     if layout.pole_spacing is not none { fail MissingField.pole_rows }
+    if layout.road.length is none { fail MissingField.length }
     if layout.luminaires is none { fail MissingField.luminaires }
   } else if layout.pole_spacing is none {
     fail MissingField.pole_spacing

@@ -92,6 +92,14 @@ test "luminaires may be left out only if there are rows" {
   expect refusal(listed, `"luminaires": null,`) == `"luminaires": is null`
 }
 
+test "the length may be left out only if there are rows, and is then one pole spacing" {
+  with_rows = one_lamp.replace(`"types"`, one_row + ` "types"`)
+  expect Layout.parse(with_rows).study_length() == 10
+  expect Layout.parse(with_rows.replace(`, "length": 10`, "")).study_length() == 30
+  expect refusal(`, "length": 10`, "") == `"road.length": is needed`
+  expect refusal(`"length": 10`, `"length": null`) == `"road.length": is null`
+}
+
 const good_table = `{"c_angles": [0], "gamma_angles": [0, 90], "candela": [[1, 2]]}`
 
 // Each kind of mistake in a table, with what its message has to say after the type's name.

@@ -36,8 +36,7 @@ pub TooLarge is Shown {
 
 // Returns the scale that was asked for, if the job is within both limits.
 pub fn check(layout: Layout, asked: AskedScale) -> Scale {
-  spec road = layout.road
-  spec wanted = 3 * road.lane_widths.size * road.column_count(layout.class.max_spacing)
+  spec wanted = 3 * layout.road.lane_widths.size * layout.column_count()
   claim succeeds == (wanted <= 10_000_000 and wanted * asked.pixels * asked.pixels <= 250_000_000)
   claim if succeeds { result == asked.pixels }
 
@@ -49,7 +48,7 @@ pub fn check(layout: Layout, asked: AskedScale) -> Scale {
       and wanted * largest * largest <= 250_000_000 < wanted * (largest + 1) * (largest + 1)
   }
 
-  points = layout.road.point_count(layout.class.max_spacing)
+  points = layout.point_count()
   if points > max_points { fail TooLarge.grid(points) }
 
   largest_scale = (max_map_pixels / points).isqrt()

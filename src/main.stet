@@ -139,8 +139,7 @@ fn main() -> u8 {
 
   // No grid is worked out, and no map is drawn, that's over the limits.
   claim before Grid.compute(layout) {
-    3 * layout.road.lane_widths.size * layout.road.column_count(layout.class.max_spacing)
-      <= 10_000_000
+    3 * layout.road.lane_widths.size * layout.column_count() <= 10_000_000
   }
 
   claim before Picture.write_ppm(picture, _) {

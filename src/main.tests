@@ -6,6 +6,7 @@ import server/scenarios {
 }
 import ./bands { Colour }
 import ./luminaire { Luminaire }
+import ./pole_row { PoleRow }
 import ./road { Road }
 import ./samples { high_street, legend_steps, one_lamp, street_in_rows }
 
@@ -394,4 +395,29 @@ test "rows light the road, and the report counts their luminaires" with scenario
 
     """
   with_tool(() => { expect run_on(street_in_rows()) == CommandResult { stdout } })
+}
+
+test "with no length, one spacing is studied, and listed luminaires add their light"
+    with scenarios {
+  var street = street_in_rows()
+  street.road.length = none
+  street.pole_spacing = 35
+  street.pole_rows = [street.rows()[0], PoleRow { ..street.rows()[1], height: 5.25, tilt: 10.0 }]
+  street.luminaires = [Luminaire { type_name: "street", x: 20.0, y: -1.0, height: 6 }]
+  stdout = """
+    Luminaires in rows: 11, spaced 35 m
+    Grid: 24 points along the road, 1.458 m apart, by 9 across
+
+                           Result     Target
+    Average illuminance     32.44 lx   10.00 lx  met
+    Minimum illuminance     11.78 lx    3.00 lx  met
+    Overall uniformity       0.36       0.40     NOT MET
+    Lengthwise uniformity    0.24       0.30     NOT MET
+
+    Class High street: NOT MET
+
+    """
+  with_tool(() => {
+    expect run_on(street) == CommandResult { exit_code: 1, stdout }
+  })
 }

@@ -51,7 +51,7 @@ fn lines_of(layout: Layout, grid: Grid, figures: Figures) -> List<Text> {
 
 fn describe_grid(layout: Layout, grid: Grid) -> List<Text> {
   columns = grid.column_count()
-  spacing = (F64(layout.road.length) / F64(columns)).to_fixed(3)
+  spacing = (F64(layout.study_length()) / F64(columns)).to_fixed(3)
   var lines = List<Text>()
   if layout.pole_spacing is some(pole_spacing) {
     lines.push("Luminaires in rows: {layout.luminaires_in_rows()}, spaced {metres(pole_spacing)} m")

@@ -12,25 +12,22 @@ const min_columns = 10
 
 pub type Lanes = List<Length> where it.size > 0, "needs at least one lane"
 
-pub data Road { carriageway_width: Length, lane_widths: Lanes, length: Length }
+// With no length, the study is one pole spacing long.
+pub data Road { carriageway_width: Length, lane_widths: Lanes, length: Length? = none }
   where total_millimetres(lane_widths) <= carriageway_width.units,
     "the lanes are wider than the carriageway"
 
-pub Road is Json
+pub Road is Json { null_is_none = false }
 
 pub fn total_millimetres(widths: [Length]) -> Int { widths.sum(width => width.units) }
 
 // Returns the number of points along the road. Their spacing is the length divided by this.
-pub fn Road.column_count(self, max_spacing: Length) -> Int {
+pub fn column_count(length: Length, max_spacing: Length) -> Int {
   claim result >= 10
-  claim @length.units <= result * max_spacing.units
-  claim every fewer in 10..result { @length.units > fewer * max_spacing.units }
+  claim length.units <= result * max_spacing.units
+  claim every fewer in 10..result { length.units > fewer * max_spacing.units }
 
-  max(min_columns, @length.units.ceil_div(max_spacing.units))
-}
-
-pub fn Road.point_count(self, max_spacing: Length) -> Int {
-  rows_per_lane * @lane_widths.size * @column_count(max_spacing)
+  max(min_columns, length.units.ceil_div(max_spacing.units))
 }
 
 // Returns the width of the strip at each edge of the carriageway that's in no lane.
@@ -39,11 +36,11 @@ pub fn Road.edge_strip(self) -> F64 {
 }
 
 // Returns x for each column of the grid.
-pub fn Road.column_positions(self, max_spacing: Length) -> List<F64> {
-  claim result.size == @column_count(max_spacing)
+pub fn column_positions(length: Length, max_spacing: Length) -> List<F64> {
+  claim result.size == column_count(length, max_spacing)
 
-  count = @column_count(max_spacing)
-  List.filled_by(count, column => middle_of_part(@length, column, count))
+  count = column_count(length, max_spacing)
+  List.filled_by(count, column => middle_of_part(length, column, count))
 }
 
 // Returns y for each row of the grid, lane by lane from the near edge.

@@ -1,21 +1,19 @@
 import json
 
-fn one_lane(length: Length) -> Road { Road { carriageway_width: 3, lane_widths: [3], length } }
-
 test "a short road still has ten columns" {
-  expect one_lane(0.001).column_count(3) == 10
-  expect one_lane(30).column_count(3) == 10
+  expect column_count(0.001, 3) == 10
+  expect column_count(30, 3) == 10
 }
 
 test "a column is added only once the spacing would be over the limit" {
-  expect one_lane(30.001).column_count(3) == 11
-  expect one_lane(36.3).column_count(3.3) == 11
-  expect one_lane(7.7).column_count(0.7) == 11  // As floats, 7.7 / 0.7 is a little over 11.
-  expect one_lane(1_000_000).column_count(0.001) == 1_000_000_000
+  expect column_count(30.001, 3) == 11
+  expect column_count(36.3, 3.3) == 11
+  expect column_count(7.7, 0.7) == 11  // As floats, 7.7 / 0.7 is a little over 11.
+  expect column_count(1_000_000, 0.001) == 1_000_000_000
 }
 
 test "columns start half a spacing in" {
-  expect one_lane(20).column_positions(3) == [1.0, 3.0, 5.0, 7.0, 9.0, 11.0, 13.0, 15.0, 17.0, 19.0]
+  expect column_positions(20, 3) == [1.0, 3.0, 5.0, 7.0, 9.0, 11.0, 13.0, 15.0, 17.0, 19.0]
 }
 
 test "each lane has three rows, whatever its width" {
@@ -59,7 +57,7 @@ test "on any road, the columns are evenly spaced from end to end, within the lim
   length: Millimetres,
   limit: Millimetres,
 ) {
-  positions = one_lane(from_millimetres(length)).column_positions(from_millimetres(limit))
+  positions = column_positions(from_millimetres(length), from_millimetres(limit))
   spacing = F64(length) / F64(1000 * positions.size)
   expect spacing <= F64(limit) / 1000.0
   expect (positions[0] - spacing / 2.0).abs() <= 1e-9
