@@ -4,6 +4,7 @@ import ./layout { Layout }
 
 const max_points = 10_000_000
 const max_map_pixels = 250_000_000
+const max_luminaires_in_rows = 100_000
 
 // A scale as it's typed, which may have any number of digits. One that's too large for a Size is
 // read as the largest Size, so that it gets the same refusal as any other that doesn't fit.
@@ -22,7 +23,7 @@ pub AskedScale is FromText {
   }
 }
 
-pub type TooLarge = grid(points: Int) | map(largest_scale: Int)
+pub type TooLarge = grid(points: Int) | map(largest_scale: Int) | rows(luminaires: Int)
 
 pub TooLarge is Shown {
   fn text(self) -> LogLine {
@@ -30,29 +31,38 @@ pub TooLarge is Shown {
       :grid(points) => "the grid would have {points} points, and the limit is {max_points}"
       :map(scale) =>
         "the map would have over {max_map_pixels} pixels: the largest --scale that fits is {scale}"
+      :rows(count) =>
+        "the rows would have {count} luminaires, and the limit is {max_luminaires_in_rows}"
     }
   }
 }
 
-// Returns the scale that was asked for, if the job is within both limits.
+// Returns the scale that was asked for, if the job is within the limits.
 pub fn check(layout: Layout, asked: AskedScale) -> Scale {
   spec wanted = 3 * layout.road.lane_widths.size * layout.column_count()
-  claim succeeds == (wanted <= 10_000_000 and wanted * asked.pixels * asked.pixels <= 250_000_000)
+  spec has_room = wanted <= 10_000_000 and wanted * asked.pixels * asked.pixels <= 250_000_000
+  claim succeeds == (has_room and layout.luminaires_in_rows() <= 100_000)
   claim if succeeds { result == asked.pixels }
 
-  // A refusal gives the number of points if they're too many, and else the largest scale that fits.
+  // A refusal is for the first limit that's passed, and gives the count or the largest scale that
+  // fits.
   claim (fails :grid(_)) == (wanted > 10_000_000)
   claim if fails :grid(count) { count == wanted }
   claim if fails :map(largest) {
-    largest >= 1
+    1 <= largest < asked.pixels
       and wanted * largest * largest <= 250_000_000 < wanted * (largest + 1) * (largest + 1)
   }
+
+  claim if fails :rows(count) { has_room and count == layout.luminaires_in_rows() }
 
   points = layout.point_count()
   if points > max_points { fail TooLarge.grid(points) }
 
   largest_scale = (max_map_pixels / points).isqrt()
   if asked.pixels > largest_scale { fail TooLarge.map(largest_scale) }
+
+  luminaires = layout.luminaires_in_rows()
+  if luminaires > max_luminaires_in_rows { fail TooLarge.rows(luminaires) }
 
   asked.pixels
 }

@@ -1,3 +1,4 @@
+import ./pole_row { PoleRow }
 import ./road { Metres, Road }
 import ./samples { one_lamp }
 
@@ -25,6 +26,34 @@ test "a grid of any size is counted exactly, and comes before the map" {
   expect check(layout_of(100_000, 1_000_000_000), AskedScale {
     pixels: each(1, 32, Size.largest()),
   }) fails :grid(300_000_000_000_000)
+}
+
+// Returns a layout with two rows of poles a millimetre apart. The first has one more than the
+// other, which has 20,000 beyond the ends of the study.
+fn two_rows(length: Metres) -> Layout {
+  var sample = Layout.parse(one_lamp)
+  row = PoleRow { type_name: "globe", y: 0.0, height: 1 }
+  sample.pole_rows = [row, PoleRow { ..row, staggered: true }]
+  sample.pole_spacing = 0.001
+  sample.road.length = length
+  sample
+}
+
+test "rows may have 100,000 luminaires in all, not counting those that are listed" {
+  expect check(two_rows(30), AskedScale { pixels: 1 }) fails :rows(100_001)
+
+  var sample = two_rows(30)
+  sample.pole_rows = List.filled(2, sample.rows()[1])
+  expect sample.luminaires_in_rows() == 100_000
+  expect check(sample, AskedScale { pixels: 1 }) == 1
+}
+
+test "the points and the pixels come before the luminaires" {
+  var sample = two_rows(30_000)
+  expect check(sample, AskedScale { pixels: 92 }) fails :map(91)
+
+  sample.class.max_spacing = 0.001
+  expect check(sample, AskedScale { pixels: 92 }) fails :grid(90_000_000)
 }
 
 fn read_scale(text: Str) -> AskedScale? { AskedScale.read(text) }

@@ -142,6 +142,7 @@ fn main() -> u8 {
     3 * layout.road.lane_widths.size * layout.column_count() <= 10_000_000
   }
 
+  claim before Grid.compute(layout) { layout.luminaires_in_rows() <= 100_000 }
   claim before Picture.write_ppm(picture, _) {
     picture.map.width() * picture.map.height() <= 250_000_000
   }

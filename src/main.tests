@@ -421,3 +421,10 @@ test "with no length, one spacing is studied, and listed luminaires add their li
     expect run_on(street) == CommandResult { exit_code: 1, stdout }
   })
 }
+
+test "rows with too many luminaires are refused with their number" with scenarios {
+  with_tool(() => {
+    expect refusal(json.encode(Layout { ..street_in_rows(), pole_spacing: 0.001 }))
+      == "aiming: the rows would have 424001 luminaires, and the limit is 100000\n"
+  })
+}
