@@ -2,6 +2,8 @@
 import ./layout { Layout }
 import ./luminaire { Lux }
 import ./pole_row { PoleRow }
+import ./search { Search }
+import ./trials { Spacings, Tilts }
 
 // One lamp of 1,000 candela in every direction, 10 m above the first point in the middle of a lane.
 pub const one_lamp = """
@@ -24,6 +26,11 @@ pub fn street_in_rows() -> Layout {
   near = PoleRow { type_name: "street", y: -0.5, height: 7, tilt: 5.0 }
   far = PoleRow { ..near, y: 11.0, rotation: 180.0, staggered: true }
   Layout { ..Layout.parse(high_street), luminaires: none, pole_rows: [near, far], pole_spacing: 48 }
+}
+
+// Returns a search of that street. An option that's "" is left out.
+pub fn search_of(spacings: Str, tilts: Str) -> Search {
+  Search.of(street_in_rows(), Spacings.read(spacings), Tilts.read(tilts)) else panic("it has rows")
 }
 
 // The lux that a reader sees under the legend's swatches.
