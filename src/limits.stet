@@ -1,7 +1,9 @@
 // The limits on a job's size, which stop a slip from using up the memory or the disk.
 import ./heat_map { Scale }
 import ./layout { Layout }
+import ./search { Search }
 
+const max_designs = 10_000
 const max_points = 10_000_000
 const max_map_pixels = 250_000_000
 const max_luminaires_in_rows = 100_000
@@ -23,11 +25,16 @@ pub AskedScale is FromText {
   }
 }
 
-pub type TooLarge = grid(points: Int) | map(largest_scale: Int) | rows(luminaires: Int)
+pub type TooLarge =
+  | search(designs: Int)
+  | grid(points: Int)
+  | map(largest_scale: Int)
+  | rows(luminaires: Int)
 
 pub TooLarge is Shown {
   fn text(self) -> LogLine {
     match self {
+      :search(designs) => "the search would have {designs} designs, and the limit is {max_designs}"
       :grid(points) => "the grid would have {points} points, and the limit is {max_points}"
       :map(scale) =>
         "the map would have over {max_map_pixels} pixels: the largest --scale that fits is {scale}"
@@ -55,13 +62,31 @@ pub fn check(layout: Layout, asked: AskedScale) -> Scale {
 
   claim if fails :rows(count) { has_room and count == layout.luminaires_in_rows() }
 
-  points = layout.point_count()
+  check_counts(layout.point_count(), layout.luminaires_in_rows(), asked)
+}
+
+// The same for every design of a search. The design with the most points needn't be the one with
+// the most luminaires.
+pub fn check_search(layout: Layout, search: Search, asked: AskedScale) -> Scale {
+  if search.design_count() > max_designs { fail TooLarge.search(search.design_count()) }
+
+  var points = 0, luminaires = 0
+  for design in search.designs() {
+    written = design.written_into(layout)
+    points = max(points, written.point_count())
+    luminaires = max(luminaires, written.luminaires_in_rows())
+  }
+
+  check_counts(points, luminaires, asked)
+}
+
+fn check_counts(points: Int, luminaires: Int, asked: AskedScale) -> Scale {
+  require points > 0
+
   if points > max_points { fail TooLarge.grid(points) }
 
   largest_scale = (max_map_pixels / points).isqrt()
   if asked.pixels > largest_scale { fail TooLarge.map(largest_scale) }
-
-  luminaires = layout.luminaires_in_rows()
   if luminaires > max_luminaires_in_rows { fail TooLarge.rows(luminaires) }
 
   asked.pixels

@@ -1,6 +1,6 @@
 import ./pole_row { PoleRow }
 import ./road { Metres, Road }
-import ./samples { one_lamp }
+import ./samples { one_lamp, search_of, street_in_rows }
 
 // Returns a layout with points a millimetre apart.
 fn layout_of(lanes: Int, columns: Int) -> Layout {
@@ -54,6 +54,37 @@ test "the points and the pixels come before the luminaires" {
 
   sample.class.max_spacing = 0.001
   expect check(sample, AskedScale { pixels: 92 }) fails :grid(90_000_000)
+}
+
+// Checks a search of the street, which is one pole spacing long.
+fn check_street(
+  spacings: Str,
+  tilts: Str,
+  scale: Size = 1,
+  max_spacing: road.Length = 1.5,
+) -> Scale {
+  var street = street_in_rows()
+  street.road.length = none
+  street.class.max_spacing = max_spacing
+  check_search(street, search_of(spacings, tilts), AskedScale { pixels: scale })
+}
+
+test "a search may have 10,000 designs, and they're counted before anything else" {
+  expect check_street("20:69.99:0.01", "0,5") == 1
+  expect check_street("20:120:0.01", "") fails :search(10_001)
+  expect check_street("0.001:1000000:0.001", "0,5,10", 9999, 0.001) fails :search(3_000_000_000)
+}
+
+test "a search is refused for its largest count, and not its first that's too large" {
+  expect check_street("0.001:4000.001:1000", "", 9999, 0.001) fails :grid(36_000_009)
+  expect check_street("0.001:90.001:30", "", 9999) fails :map(674)
+  expect check_street("0.001:90.001:30", "", 674) fails :rows(280_003)
+  expect check_street("0.003:90.003:30", "", 674) == 674
+}
+
+test "the layout's own spacing isn't checked unless it's tried" {
+  crowded = Layout { ..street_in_rows(), pole_spacing: 0.001 }
+  expect check_search(crowded, search_of("30:40:5", ""), AskedScale { pixels: 32 }) == 32
 }
 
 fn read_scale(text: Str) -> AskedScale? { AskedScale.read(text) }
