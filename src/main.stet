@@ -10,6 +10,8 @@ import ./legend { Legend }
 import ./limits { AskedScale }
 import ./picture { Picture }
 import ./report
+import ./search { Search }
+import ./trials { Spacings, Tilts }
 
 // Draws the light that a layout of luminaires puts on a road, and reports whether it meets the
 // road's lighting class. Exits with 0 if it does, and with 1 if it doesn't.
@@ -18,10 +20,16 @@ data Options {
   out: cli.File,  // where to save the PPM image
   scale: AskedScale = AskedScale { pixels: 32 },  // draw each grid point as N by N pixels
   no_legend: Bool,  // save just the map, with no legend or margin
+  spacings: Spacings?,  // search these spacings of the rows, in metres, for the widest that passes
+  tilts: Tilts?,  // try each of these tilts on all of the rows, as in -5,0,7.5
 }
 
 Options is cli.Cli {
-  layout as "LAYOUT", out as "-o --out", scale as "-s --scale N"
+  layout as "LAYOUT",
+  out as "-o --out",
+  scale as "-s --scale N",
+  spacings as "--spacings FROM:TO:STEP",
+  tilts as "--tilts LIST"
 }
 
 // Each holds the message for the user.
@@ -80,10 +88,56 @@ fn save_image(options: Options, grid: Grid, scale: Scale) {
   }
 }
 
+// Saves a layout's image, and prints its report below the preface. Returns whether the class is
+// met.
+fn publish(options: Options, layout: Layout, scale: Scale, preface: Str) -> Bool {
+  // The answer and the report are about this layout.
+  claim if succeeds {
+    result == Figures.of(Grid.compute(layout)).meets(layout.class)
+      and io.printed()
+        == preface + report.text(layout, Grid.compute(layout), Figures.of(Grid.compute(layout)))
+  }
+
+  // So is the image, which has this scale, and a legend unless that was declined.
+  claim before Picture.write_ppm(picture, _) {
+    picture.map.scale == scale
+      and (picture.legend is none) == options.no_legend
+      and identical(picture.map.grid, Grid.compute(layout))
+  }
+
+  grid = Grid.compute(layout)
+  save_image(options, grid, scale)
+
+  figures = Figures.of(grid)
+  io.with_stdout(add => add(preface + report.text(layout, grid, figures))) catch e {
+    fail Failure.write_failed("the report is incomplete: {e}")
+  }
+
+  figures.meets(layout.class)
+}
+
+// The design that's picked is published just as a layout with it written in would be.
+fn run_search(options: Options, layout: Layout) -> Bool {
+  some(search) = Search.of(layout, options.spacings, options.tilts) else {
+    option = if options.spacings is none { "--tilts" } else { "--spacings" }
+    fail Failure.bad_input("{option} needs a layout with pole_rows")
+  }
+
+  scale = limits.check_search(layout, search, options.scale) catch e {
+    fail Failure.bad_input("{e}")
+  }
+
+  outcome = search.run(layout)
+  publish(options, outcome.pick.written_into(layout), scale, report.search_summary(search, outcome))
+}
+
 // Returns whether the class is met.
 fn run(options: Options) -> Bool {
-  // The answer and all that's printed are about the layout in the file that was named.
-  claim if succeeds {
+  spec is_search = options.spacings is not none or options.tilts is not none
+
+  // With no search, the answer and all that's printed are about the layout in the file that was
+  // named.
+  claim if succeeds and not is_search {
     any read_layout(file) returned layout {
       file == options.layout
         and result == Figures.of(Grid.compute(layout)).meets(layout.class)
@@ -92,17 +146,23 @@ fn run(options: Options) -> Bool {
     }
   }
 
-  // So is the image, which has the scale that was asked for, and a legend unless that was declined.
+  // So is the image. It always has the scale that was asked for, and a legend unless that was
+  // declined.
   claim before Picture.write_ppm(picture, _) {
     picture.map.scale == options.scale.pixels
       and (picture.legend is none) == options.no_legend
-      and any read_layout(_) returned layout { identical(picture.map.grid, Grid.compute(layout)) }
+      and (is_search
+        or any read_layout(_) returned layout { identical(picture.map.grid, Grid.compute(layout)) })
   }
 
   // No light is worked out for a job that's too large.
   claim before Grid.compute(layout) {
-    any limits.check(checked, asked) returned _ {
-      identical(checked, layout) and asked == options.scale
+    if is_search {
+      any limits.check_search(_, _, asked) returned _ { asked == options.scale }
+    } else {
+      any limits.check(checked, asked) returned _ {
+        identical(checked, layout) and asked == options.scale
+      }
     }
   }
 
@@ -110,16 +170,12 @@ fn run(options: Options) -> Bool {
   claim before io.with_stdout(_) { save_image returned _ }
 
   layout = read_layout(options.layout)
-  scale = limits.check(layout, options.scale) catch e { fail Failure.bad_input("{e}") }
-  grid = Grid.compute(layout)
-  save_image(options, grid, scale)
-
-  figures = Figures.of(grid)
-  io.with_stdout(add => add(report.text(layout, grid, figures))) catch e {
-    fail Failure.write_failed("the report is incomplete: {e}")
+  if options.spacings is not none or options.tilts is not none {
+    return run_search(options, layout)
   }
 
-  figures.meets(layout.class)
+  scale = limits.check(layout, options.scale) catch e { fail Failure.bad_input("{e}") }
+  publish(options, layout, scale, preface: "")
 }
 
 fn report_error(exit_code: u8, message: Str) -> u8 {

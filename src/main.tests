@@ -428,3 +428,143 @@ test "rows with too many luminaires are refused with their number" with scenario
       == "aiming: the rows would have 424001 luminaires, and the limit is 100000\n"
   })
 }
+
+fn one_span() -> Layout {
+  var street = street_in_rows()
+  street.road.length = none
+  street
+}
+
+test "a search shows the gaps, and chooses the widest spacing" with scenarios {
+  var street = one_span()
+  street.class.overall_uniformity = 0.475
+  street.class.lengthwise_uniformity = 0.0
+  stdout = """
+    Tilt 0: met at 44 to 50, 54 m
+    Tilt -5: not met
+    Chosen: spacing 54 m, tilt 0
+
+    Luminaires in rows: 7, spaced 54 m
+    Grid: 36 points along the road, 1.500 m apart, by 9 across
+
+                           Result     Target
+    Average illuminance     14.01 lx   10.00 lx  met
+    Minimum illuminance      6.70 lx    3.00 lx  met
+    Overall uniformity      0.478      0.475     met
+    Lengthwise uniformity    0.25       0.00     met
+
+    Class High street: met
+
+    """
+  with_tool(() => {
+    expect run_on(street, "--spacings 44:56:2 --tilts 0,-5") == CommandResult { stdout }
+  })
+}
+
+test "without --tilts, each row keeps its own" with scenarios {
+  var street = street_in_rows()
+  street.pole_rows = [street.rows()[0], PoleRow { ..street.rows()[1], tilt: 15.0 }]
+  stdout = """
+    Tilt as given: met at 47.7 to 49.5 m
+    Chosen: spacing 49.5 m, tilt as given
+
+    Luminaires in rows: 8, spaced 49.5 m
+    Grid: 48 points along the road, 1.500 m apart, by 9 across
+
+                           Result     Target
+    Average illuminance     14.60 lx   10.00 lx  met
+    Minimum illuminance      7.54 lx    3.00 lx  met
+    Overall uniformity       0.51       0.40     met
+    Lengthwise uniformity    0.30       0.30     met
+
+    Class High street: met
+
+    """
+  with_tool(() => {
+    expect run_on(street, "--spacings 47.7:50.5:0.3") == CommandResult { stdout }
+  })
+}
+
+test "without --spacings, the layout's is tried, and a tie goes to the lower tilt" with scenarios {
+  var street = one_span()
+  street.class.lengthwise_uniformity = 0.28
+  street.pole_spacing = 42
+  street.luminaires = [Luminaire { type_name: "street", x: 10.0, y: -6.0, height: 9, tilt: 20.0 }]
+  stdout = """
+    Tilt 7.50: met at 42 m
+    Tilt 5: met at 42 m
+    Tilt -5: met at 42 m
+    Tilt -20: not met
+    Chosen: spacing 42 m, tilt -5
+
+    Luminaires in rows: 9, spaced 42 m
+    Grid: 28 points along the road, 1.500 m apart, by 9 across
+
+                           Result     Target
+    Average illuminance     21.41 lx   10.00 lx  met
+    Minimum illuminance      9.09 lx    3.00 lx  met
+    Overall uniformity       0.42       0.40     met
+    Lengthwise uniformity    0.30       0.28     met
+
+    Class High street: met
+
+    """
+  with_tool(() => {
+    expect run_on(street, "--tilts 7.50,5,-5,-20") == CommandResult { stdout }
+  })
+}
+
+test "if nothing passes, the narrowest spacing is shown" with scenarios {
+  var street = one_span()
+  street.class.average = 25.0
+  stdout = """
+    Tilt 10: not met
+    Tilt -7.5: not met
+    Tilt 5: not met
+    Shown: spacing 40 m, tilt 5
+
+    Luminaires in rows: 9, spaced 40 m
+    Grid: 27 points along the road, 1.481 m apart, by 9 across
+
+                           Result     Target
+    Average illuminance     18.78 lx   25.00 lx  NOT MET
+    Minimum illuminance     10.27 lx    3.00 lx  met
+    Overall uniformity       0.54       0.40     met
+    Lengthwise uniformity    0.36       0.30     met
+
+    Class High street: NOT MET
+
+    """
+  with_tool(() => {
+    expect run_on(street, "--spacings 40:60:10 --tilts 10,-7.5,5")
+      == CommandResult { exit_code: 1, stdout }
+  })
+}
+
+test "a search that's too large is refused" with scenarios {
+  with_tool(() => {
+    expect refusal(json.encode(one_span()), "--spacings 20:70:0.01 --tilts 0,5")
+      == "aiming: the search would have 10002 designs, and the limit is 10000\n"
+    expect refusal(json.encode(one_span()), "--spacings 30:90:30 --scale 700")
+      == "aiming: the map would have over 250000000 pixels: the largest --scale that fits is 680\n"
+  })
+}
+
+test "a search is refused without rows, or with a wrong option, which is named" with scenarios {
+  (option, right, wrong) =
+    each(("--spacings", "30:40:5", "40:30:5"), ("--tilts", "-5,5", "-5,-5.0"))
+  with_tool(() => {
+    expect refusal(one_lamp, "{option} {right}")
+      == "aiming: {option} needs a layout with pole_rows\n"
+    expect refusal(json.encode(one_span()), "{option} {wrong}").contains("{option} has to be ")
+  })
+}
+
+test "a search prints nothing if its image isn't saved" with scenarios {
+  with_tool(() => {
+    write_file("layout.json", json.encode(one_span()))
+    (out, exit_code) = each(("layout.json", 2), ("no/out.ppm", 3))
+    outcome = run_command("layout.json -o {out} --tilts 0,5")
+    expect (Int(outcome.exit_code), outcome.stdout) == (exit_code, "")
+  })
+}

@@ -4,6 +4,8 @@ import ./assessment { Comparison, Figures }
 import ./grid { Grid }
 import ./layout { Layout }
 import ./road { Length }
+import ./search { Outcome, Search }
+import ./trials { TypedTilt }
 
 pub fn text(layout: Layout, grid: Grid, figures: Figures) -> Text {
   // The last word is on the class, which is met exactly when all four targets are.
@@ -66,6 +68,43 @@ fn describe_grid(layout: Layout, grid: Grid) -> List<Text> {
 
   lines
 }
+
+// Returns what a search prints above its design's report.
+pub fn search_summary(search: Search, outcome: Outcome) -> Text {
+  lines = search.tilts.map(tilt => {
+    met_at = outcome.passing.filter(design => design.tilt == tilt).map(design => design.spacing)
+    finding = if met_at.is_empty() {
+      "not met"
+    } else {
+      "met at {ranges(met_at, search.spacings.step)} m"
+    }
+
+    "Tilt {tilt_name(tilt)}: {finding}\n"
+  })
+
+  lines.join("") + pick_line(outcome) + "\n\n"
+}
+
+fn pick_line(outcome: Outcome) -> Text {
+  label = if outcome.passing.is_empty() { "Shown" } else { "Chosen" }
+  "{label}: spacing {metres(outcome.pick.spacing)} m, tilt {tilt_name(outcome.pick.tilt)}"
+}
+
+// Spacings that are one step apart are joined, as in "44 to 50, 54".
+fn ranges(rising: [Length], step: Length) -> Text {
+  var parts = List<Text>(), first = 0
+  for index, spacing in rising {
+    if rising.get(index + 1) is some(next) and next - spacing == step { continue }
+
+    start = if first == index { "" } else { "{metres(rising[first])} to " }
+    parts.push(start + metres(spacing))
+    first = index + 1
+  }
+
+  parts.join(", ")
+}
+
+fn tilt_name(tilt: TypedTilt?) -> Text { tilt?.text else "as given" }
 
 fn metres(length: Length) -> Text { length.text().without_trailing_zeros() }
 
