@@ -7,7 +7,7 @@ import server/scenarios {
 import ./bands { Colour }
 import ./luminaire { Luminaire }
 import ./pole_row { PoleRow }
-import ./road { Road }
+import ./road { Metres, Road }
 import ./samples { high_street, legend_steps, one_lamp, street_in_rows }
 
 fn with_tool(scene: fn()) {
@@ -567,4 +567,54 @@ test "a search prints nothing if its image isn't saved" with scenarios {
     outcome = run_command("layout.json -o {out} --tilts 0,5")
     expect (Int(outcome.exit_code), outcome.stdout) == (exit_code, "")
   })
+}
+
+type Tenths = Int where 1 <= it <= 60
+
+// Each design is written into the layout here, without the search's code, and is run alone.
+test "a search agrees with its designs run alone" (
+  start: Tenths,
+  step: Tenths,
+  uniformity: Tenths,
+  has_length: Bool,
+) with scenarios {
+  var street = if has_length { street_in_rows() } else { one_span() }
+  street.luminaires = [Luminaire { type_name: "street", x: 10.0, y: -6.0, height: 9, tilt: 20.0 }]
+  street.class.max_spacing = 5
+  street.class.overall_uniformity = 0.2 + F64(uniformity) / 200.0
+  street.class.lengthwise_uniformity = 0.0
+  spacings =
+    List.filled_by(4, index => road.Length(Metres.units(40_000 + 100 * (start + index * step))))
+  range = "{spacings[0]}:{spacings[3]}:{Metres.units(100 * step)}"
+  with_tool(() => {
+    searched = run_on(street, "-s 2 --spacings {range} --tilts 12.5,-3,3")
+    image = read_file_bytes("out.ppm")
+
+    // The designs come in the order of preference, so the first that passes is the one to choose.
+    var label = "Shown", pick = (spacings[0], -3.0)
+    for spacing in reverse spacings {
+      for tilt in [-3.0, 3.0, 12.5] {
+        if label == "Shown"
+            and run_on(rewritten(street, spacing, tilt), "-s 1 --no-legend").exit_code == 0 {
+          (label, pick) = ("Chosen", (spacing, tilt))
+        }
+      }
+    }
+
+    alone = run_on(rewritten(street, pick.0, pick.1), "-s 2")
+    expect searched.stdout.ends_with(
+      "\n{label}: spacing {F64(pick.0)} m, tilt {pick.1}\n\n{alone.stdout}"
+    )
+    expect searched.exit_code == alone.exit_code
+    expect (searched.exit_code == 0) == (label == "Chosen")
+    expect read_file_bytes("out.ppm") == image
+  })
+}
+
+fn rewritten(street: Layout, spacing: road.Length, tilt: luminaire.Tilt) -> Layout {
+  Layout {
+    ..street,
+    pole_spacing: spacing,
+    pole_rows: street.rows().map(row => PoleRow { ..row, tilt }),
+  }
 }
