@@ -68,7 +68,7 @@ test "every point matches a plain model" (poles: List<Pole>) {
   layout = Layout {
     ..Layout.parse(one_lamp),
     road: Road { carriageway_width: 10, lane_widths: [3, 6], length: 33 },
-    types: Map.of(Kind.all, kind => (Text(kind.name), table_for(kind))),
+    types: Frozen.of(Map.of(Kind.all, kind => (Text(kind.name), table_for(kind)))),
     luminaires: poles.map(pole => Luminaire {
       type_name: pole.kind.name,
       x: F64(pole.x),

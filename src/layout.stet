@@ -30,7 +30,7 @@ pub data Layout {
   luminaires: List<Luminaire>? = none,
   pole_rows: PoleRows? = none,
   pole_spacing: Length? = none,
-  types: Map<Text, IntensityTable>,
+  types: Frozen<Map<Text, IntensityTable>>,  // shared, since a search copies the layout many times
 }
 
 Layout is Json { null_is_none = false }

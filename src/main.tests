@@ -157,7 +157,7 @@ fn lit_by(intensities: Pasted) -> Text {
   street.class.minimum = 6.0
   street.class.overall_uniformity = 0.0
   street.class.lengthwise_uniformity = 0.0
-  street.types = Map()
+  street.types = Frozen.of(Map())
   json.encode(street).replace(`"types":{}`, "\"types\":\{\"street\":{json.encode(intensities)}}")
 }
 
