@@ -35,14 +35,17 @@ test "a layout that meets its class exits with 0" with scenarios {
 }
 
 const readme: [u8] = embed "../README.md"
+const high_street_rows: [u8] = embed "../examples/high-street-rows.json"
 
-test "README.md's example prints the report that's shown there" with scenarios {
+test "README.md's examples print the reports that are shown there" with scenarios {
+  example = each(0, 1)
   page = readme.utf8() else panic("README.md is text")
-  arguments = page.lines().filter_map(line => line.strip_prefix("    tmp/aiming ")).first()
+  arguments = page.lines().filter_map(line => line.strip_prefix("    tmp/aiming ")).get(example)
     else panic("README.md shows a command")
-  stdout = page.split_text("```\n").get(1) else panic("README.md shows a report")
+  stdout = page.split_text("```\n").get(2 * example + 1) else panic("README.md shows a report")
   with_tool(() => {
     write_file("examples/high-street.json", high_street)
+    write_file("examples/high-street-rows.json", high_street_rows)
     write_file("tmp/aiming", "")  // The build leaves this, and so makes the folder.
     expect run_command(arguments) == CommandResult { stdout }
   })
