@@ -49,7 +49,11 @@ pub fn Layout.study_length(self) -> Length {
 
 pub fn Layout.column_count(self) -> Int { road.column_count(@study_length(), @class.max_spacing) }
 
-pub fn Layout.point_count(self) -> Int { rows_per_lane * @road.lane_widths.size * @column_count() }
+pub fn Layout.point_count(self) -> Int {
+  claim result == 3 * @road.lane_widths.size * @column_count()
+
+  rows_per_lane * @road.lane_widths.size * @column_count()
+}
 
 pub fn Layout.luminaires_in_rows(self) -> Int {
   spacing = @pole_spacing else return 0

@@ -44,11 +44,14 @@ pub TooLarge is Shown {
   }
 }
 
+spec fn has_room(points: Int, scale: Int) -> Bool {
+  points <= 10_000_000 and points * scale * scale <= 250_000_000
+}
+
 // Returns the scale that was asked for, if the job is within the limits.
 pub fn check(layout: Layout, asked: AskedScale) -> Scale {
   spec wanted = 3 * layout.road.lane_widths.size * layout.column_count()
-  spec has_room = wanted <= 10_000_000 and wanted * asked.pixels * asked.pixels <= 250_000_000
-  claim succeeds == (has_room and layout.luminaires_in_rows() <= 100_000)
+  claim succeeds == (has_room(wanted, asked.pixels) and layout.luminaires_in_rows() <= 100_000)
   claim if succeeds { result == asked.pixels }
 
   // A refusal is for the first limit that's passed, and gives the count or the largest scale that
@@ -60,7 +63,9 @@ pub fn check(layout: Layout, asked: AskedScale) -> Scale {
       and wanted * largest * largest <= 250_000_000 < wanted * (largest + 1) * (largest + 1)
   }
 
-  claim if fails :rows(count) { has_room and count == layout.luminaires_in_rows() }
+  claim if fails :rows(count) {
+    has_room(wanted, asked.pixels) and count == layout.luminaires_in_rows()
+  }
 
   check_counts(layout.point_count(), layout.luminaires_in_rows(), asked)
 }
@@ -68,20 +73,66 @@ pub fn check(layout: Layout, asked: AskedScale) -> Scale {
 // The same for every design of a search. The design with the most points needn't be the one with
 // the most luminaires.
 pub fn check_search(layout: Layout, search: Search, asked: AskedScale) -> Scale {
-  if search.design_count() > max_designs { fail TooLarge.search(search.design_count()) }
-
-  var points = 0, luminaires = 0
-  for design in search.designs() {
-    written = design.written_into(layout)
-    points = max(points, written.point_count())
-    luminaires = max(luminaires, written.luminaires_in_rows())
+  spec wanted = search.spacings.count() * search.tilts.size
+  claim (fails :search(_)) == (wanted > 10_000)
+  claim if fails :search(count) { count == wanted }
+  claim if succeeds { result == asked.pixels }
+  claim if succeeds or fails :rows(_) {
+    every design in search.designs() {
+      has_room(design.written_into(layout).point_count(), asked.pixels)
+    }
   }
 
+  claim if succeeds {
+    every design in search.designs() { design.written_into(layout).luminaires_in_rows() <= 100_000 }
+  }
+
+  // A refusal gives the largest count, or the largest scale that fits every design.
+  claim if fails :grid(count) {
+    count > 10_000_000
+      and (every design in search.designs() { design.written_into(layout).point_count() <= count })
+      and any design in search.designs() { design.written_into(layout).point_count() == count }
+  }
+
+  claim if fails :map(largest) {
+    1 <= largest < asked.pixels
+      and (every design in search.designs() {
+        has_room(design.written_into(layout).point_count(), largest)
+      })
+      and any design in search.designs() {
+        not has_room(design.written_into(layout).point_count(), largest + 1)
+      }
+  }
+
+  claim if fails :rows(count) {
+    count > 100_000
+      and (every design in search.designs() {
+        design.written_into(layout).luminaires_in_rows() <= count
+      })
+      and any design in search.designs() {
+        design.written_into(layout).luminaires_in_rows() == count
+      }
+  }
+
+  if search.design_count() > max_designs { fail TooLarge.search(search.design_count()) }
+
+  designs = search.designs()
+  points = greatest(designs.map(design => design.written_into(layout).point_count()))
+  luminaires = greatest(designs.map(design => design.written_into(layout).luminaires_in_rows()))
   check_counts(points, luminaires, asked)
 }
 
+fn greatest(counts: [Int]) -> Int { counts.max() else panic("a search has at least one design") }
+
 fn check_counts(points: Int, luminaires: Int, asked: AskedScale) -> Scale {
   require points > 0
+
+  claim succeeds == (has_room(points, asked.pixels) and luminaires <= 100_000)
+  claim if fails :map(largest) {
+    1 <= largest < asked.pixels and has_room(points, largest) and not has_room(points, largest + 1)
+  }
+
+  claim if fails :rows(_) { has_room(points, asked.pixels) }
 
   if points > max_points { fail TooLarge.grid(points) }
 

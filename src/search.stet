@@ -51,6 +51,8 @@ pub data Outcome { passing: List<Design>, pick: Design }
 
 // Every design is tried, since a wider spacing can pass where a narrower one fails.
 pub fn Search.run(self, layout: Layout) -> Outcome {
+  claim any design in @designs() { identical(design, result.pick) }
+
   designs = @designs()
   passing = designs.filter(design => design.meets_class(layout))
   Outcome { pick: pick_from(designs, passing), passing }
