@@ -146,13 +146,37 @@ fn run(options: Options) -> Bool {
     }
   }
 
-  // So is the image. It always has the scale that was asked for, and a legend unless that was
-  // declined.
+  // A search is of that layout, with the options' spacings and tilts. It ends with the report on
+  // its pick as that would be run alone, and the class is met exactly if some design passes.
+  claim if succeeds and is_search {
+    any read_layout(file) returned layout {
+      any Search.run(search, searched) returned outcome {
+        file == options.layout
+          and identical(searched, layout)
+          and identical(some(search), Search.of(layout, options.spacings, options.tilts))
+          and result == (outcome.passing.size > 0)
+          and io.printed()
+            == report.search_summary(search, outcome) + report.text(
+              outcome.pick.written_into(layout),
+              Grid.compute(outcome.pick.written_into(layout)),
+              Figures.of(Grid.compute(outcome.pick.written_into(layout))),
+            )
+      }
+    }
+  }
+
+  // The image is of what's reported on. It always has the scale that was asked for, and a legend
+  // unless that was declined.
   claim before Picture.write_ppm(picture, _) {
     picture.map.scale == options.scale.pixels
       and (picture.legend is none) == options.no_legend
-      and (is_search
-        or any read_layout(_) returned layout { identical(picture.map.grid, Grid.compute(layout)) })
+      and if is_search {
+        any Search.run(_, layout) returned outcome {
+          identical(picture.map.grid, Grid.compute(outcome.pick.written_into(layout)))
+        }
+      } else {
+        any read_layout(_) returned layout { identical(picture.map.grid, Grid.compute(layout)) }
+      }
   }
 
   // No light is worked out for a job that's too large.

@@ -71,6 +71,8 @@ fn describe_grid(layout: Layout, grid: Grid) -> List<Text> {
 
 // Returns what a search prints above its design's report.
 pub fn search_summary(search: Search, outcome: Outcome) -> Text {
+  claim result.ends_with(pick_line(outcome) + "\n\n")
+
   lines = search.tilts.map(tilt => {
     met_at = outcome.passing.filter(design => design.tilt == tilt).map(design => design.spacing)
     finding = if met_at.is_empty() {
@@ -86,6 +88,8 @@ pub fn search_summary(search: Search, outcome: Outcome) -> Text {
 }
 
 fn pick_line(outcome: Outcome) -> Text {
+  claim result.starts_with(if outcome.passing.size > 0 { "Chosen: " } else { "Shown: " })
+
   label = if outcome.passing.is_empty() { "Shown" } else { "Chosen" }
   "{label}: spacing {metres(outcome.pick.spacing)} m, tilt {tilt_name(outcome.pick.tilt)}"
 }

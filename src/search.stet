@@ -10,6 +10,13 @@ import ./trials { Spacings, Tilts, TypedTilt }
 pub data Design { spacing: Length, tilt: TypedTilt? }
 
 pub fn Design.written_into(self, layout: Layout) -> Layout {
+  // Only the spacing and the rows' tilts change, so listed luminaires never move or tilt.
+  claim identical(result, Layout { ..layout, pole_spacing: @spacing, pole_rows: result.pole_rows })
+  claim result.rows().size == layout.rows().size
+  claim every index, row in layout.rows() {
+    identical(result.rows()[index], PoleRow { ..row, tilt: @tilt?.degrees else row.tilt })
+  }
+
   var written = Layout { ..layout, pole_spacing: @spacing }
   if @tilt is some(tilt) and layout.pole_rows is some(rows) {
     written.pole_rows = rows.map(row => PoleRow { ..row, tilt: tilt.degrees })
@@ -18,7 +25,7 @@ pub fn Design.written_into(self, layout: Layout) -> Layout {
   written
 }
 
-fn Design.meets_class(self, layout: Layout) -> Bool {
+pub fn Design.meets_class(self, layout: Layout) -> Bool {
   Figures.of(Grid.compute(@written_into(layout))).meets(layout.class)
 }
 
@@ -32,6 +39,23 @@ pub data Search { spacings: Spacings, tilts: List<TypedTilt?> } where tilts.size
 
 // Takes from the layout what the options leave out. Returns none if the layout has no rows.
 pub fn Search.of(layout: Layout, spacings: Spacings?, tilts: Tilts?) -> Search? {
+  claim (result is none) == (layout.pole_spacing is none)
+  claim if result is some(search) {
+    match spacings {
+      some(given) => search.spacings == given
+      none =>
+        search.spacings.from == search.spacings.to and layout.pole_spacing == search.spacings.from
+    }
+  }
+
+  claim if result is some(search) {
+    match tilts {
+      some(given) => search.tilts.size == given.list.size
+        and every index, tilt in given.list { identical(search.tilts[index], some(tilt)) }
+      none => search.tilts == [none]
+    }
+  }
+
   own = try layout.pole_spacing
   Search {
     spacings: spacings else Spacings { from: own, to: own, step: own },
@@ -42,6 +66,17 @@ pub fn Search.of(layout: Layout, spacings: Spacings?, tilts: Tilts?) -> Search? 
 pub fn Search.design_count(self) -> Int { @spacings.count() * @tilts.size }
 
 pub fn Search.designs(self) -> List<Design> {
+  // Each spacing is tried with each tilt, and nothing else is.
+  claim every tilt in @tilts {
+    every spacing in @spacings.list() {
+      any design in result { identical(design, Design { spacing, tilt }) }
+    }
+  }
+
+  claim every design in result {
+    @spacings.list().has(design.spacing) and any tilt in @tilts { identical(tilt, design.tilt) }
+  }
+
   spacings = @spacings.list()
   @tilts.flat_map(tilt => spacings.map(spacing => Design { spacing, tilt }))
 }
@@ -49,9 +84,34 @@ pub fn Search.designs(self) -> List<Design> {
 // `pick` is the design that's chosen, or the one to show if none is passing.
 pub data Outcome { passing: List<Design>, pick: Design }
 
+// Whether the first tilt is nearer to 0 than the second, or as near and no higher.
+spec fn is_preferred(first: TypedTilt?, second: TypedTilt?) -> Bool {
+  (a, b) = (F64(first?.degrees else 0.0), F64(second?.degrees else 0.0))
+  a.abs() < b.abs() or (a.abs() == b.abs() and a <= b)
+}
+
 // Every design is tried, since a wider spacing can pass where a narrower one fails.
 pub fn Search.run(self, layout: Layout) -> Outcome {
   claim any design in @designs() { identical(design, result.pick) }
+  claim identical(result.passing, @designs().filter(design => design.meets_class(layout)))
+
+  // A design that's chosen meets the class, and none with a wider spacing does.
+  claim result.pick.meets_class(layout) == (result.passing.size > 0)
+  claim every design in @designs() {
+    if design.meets_class(layout) {
+      result.passing.size > 0
+        and design.spacing <= result.pick.spacing
+        and (design.spacing < result.pick.spacing or is_preferred(result.pick.tilt, design.tilt))
+    }
+  }
+
+  // If none passes, the narrowest is shown.
+  claim if result.passing.size == 0 {
+    every design in @designs() {
+      result.pick.spacing <= design.spacing
+        and (result.pick.spacing < design.spacing or is_preferred(result.pick.tilt, design.tilt))
+    }
+  }
 
   designs = @designs()
   passing = designs.filter(design => design.meets_class(layout))
@@ -59,6 +119,19 @@ pub fn Search.run(self, layout: Layout) -> Outcome {
 }
 
 fn pick_from(designs: [Design], passing: [Design]) -> Design {
+  claim any design in if passing.size > 0 { passing } else { designs } { identical(design, result) }
+  claim every design in passing {
+    design.spacing < result.spacing
+      or (design.spacing == result.spacing and is_preferred(result.tilt, design.tilt))
+  }
+
+  claim if passing.size == 0 {
+    every design in designs {
+      result.spacing < design.spacing
+        or (design.spacing == result.spacing and is_preferred(result.tilt, design.tilt))
+    }
+  }
+
   passing.min_by(design => (-design.spacing.units, design.tilt_rank()))
     else designs.min_by(design => (design.spacing.units, design.tilt_rank()))
     else panic("a search has at least one design")
