@@ -44,10 +44,17 @@ pub fn Layout.rows(self) -> [PoleRow] {
 }
 
 pub fn Layout.study_length(self) -> Length {
+  claim if @road.length is some(given) { result == given } else { @pole_spacing == result }
+
   @road.length else @pole_spacing else panic("Layout.parse checks that there's one or the other")
 }
 
-pub fn Layout.column_count(self) -> Int { road.column_count(@study_length(), @class.max_spacing) }
+pub fn Layout.column_count(self) -> Int {
+  claim result >= 10 and @study_length().units <= result * @class.max_spacing.units
+  claim result == 10 or @study_length().units > (result - 1) * @class.max_spacing.units
+
+  road.column_count(@study_length(), @class.max_spacing)
+}
 
 pub fn Layout.point_count(self) -> Int {
   claim result == 3 * @road.lane_widths.size * @column_count()
@@ -57,14 +64,18 @@ pub fn Layout.point_count(self) -> Int {
 
 pub fn Layout.luminaires_in_rows(self) -> Int {
   spacing = @pole_spacing else return 0
-  @rows().sum(row => row.luminaire_count(spacing, @study_length()))
+  pole_row.total_luminaires(@rows(), spacing, @study_length())
 }
 
 // Returns every luminaire that lights the road.
 pub fn Layout.aim_all(self) -> List<Aimed> {
+  // The number that's reported, and held to the limit, is the number that light the road.
+  claim result.size == @listed().size + @luminaires_in_rows()
+  claim every index, each in @listed() { identical(result[index], each.aim()) }
+
   listed = @listed().map(each => each.aim())
   spacing = @pole_spacing else return listed
-  listed + @rows().flat_map(row => row.aim_all(spacing, @study_length()))
+  listed + pole_row.aim_rows(@rows(), spacing, @study_length())
 }
 
 pub table MissingField | message: LogLine {

@@ -26,6 +26,8 @@ pub Luminaire is Json { type_name as "type" }
 pub type Aimed { pub readonly type_name: Text, position: Vec3<F64>, road_to_own_axes: Mat3<F64> }
 
 pub fn Luminaire.aim(self) -> Aimed {
+  claim result.type_name == @type_name
+
   // The tilt comes first, so that it turns with the luminaire.
   own_axes_to_road = turn(vec3(0.0, 0.0, 1.0), @rotation).times(turn(vec3(1.0, 0.0, 0.0), @tilt))
   Aimed {

@@ -223,6 +223,7 @@ fn main() -> u8 {
   }
 
   claim before Grid.compute(layout) { layout.luminaires_in_rows() <= 100_000 }
+  claim before Search.run(search, _) { search.spacings.count() * search.tilts.size <= 10_000 }
   claim before Picture.write_ppm(picture, _) {
     picture.map.width() * picture.map.height() <= 250_000_000
   }

@@ -23,15 +23,28 @@ fn PoleRow.place_of(self, pole: Int, spacing: Length) -> Int {
   (2 * pole + if @staggered { 1 } else { 0 }) * spacing.units
 }
 
+// Whether a pole is at most ten of the row's heights beyond an end of the study.
+spec fn PoleRow.is_in_reach(self, pole: Int, spacing: Length, length: Length) -> Bool {
+  -20 * @height.units <= @half_millimetres(pole, spacing) <= 2 * length.units + 20 * @height.units
+}
+
+spec fn PoleRow.half_millimetres(self, pole: Int, spacing: Length) -> Int {
+  2 * pole * spacing.units + if @staggered { spacing.units } else { 0 }
+}
+
 // Returns the numbers of the first and last poles that light a study of this length.
 fn PoleRow.end_poles(self, spacing: Length, length: Length) -> (Int, Int) {
+  claim every pole: Int {
+    (result.0 <= pole <= result.1) == @is_in_reach(pole, spacing, length)
+  }
+
   reach = 2 * reach_in_heights * @height.units
   start = @place_of(0, spacing)
   step = 2 * spacing.units
   (-(reach + start).floor_div(step), (2 * length.units + reach - start).floor_div(step))
 }
 
-pub fn PoleRow.luminaire_count(self, spacing: Length, length: Length) -> Int {
+fn PoleRow.luminaire_count(self, spacing: Length, length: Length) -> Int {
   (first, last) = @end_poles(spacing, length)
   last - first + 1
 }
@@ -43,7 +56,26 @@ fn PoleRow.positions(self, spacing: Length, length: Length) -> List<F64> {
 }
 
 // These aren't Luminaires, since a row can run on past the range of a listed luminaire's x.
-pub fn PoleRow.aim_all(self, spacing: Length, length: Length) -> List<Aimed> {
+fn PoleRow.aim_all(self, spacing: Length, length: Length) -> List<Aimed> {
+  // There's one for each pole in reach, which is just as it would be if it were listed.
+  spec first = @end_poles(spacing, length).0
+  claim result.size == @end_poles(spacing, length).1 - first + 1
+  claim every index, each in result {
+    if Coordinate.of(F64(@half_millimetres(first + index, spacing)) / 2000.0) is some(x) {
+      identical(
+        each,
+        Luminaire {
+          type_name: @type_name,
+          x,
+          y: @y,
+          height: @height,
+          tilt: @tilt,
+          rotation: @rotation,
+        }.aim(),
+      )
+    }
+  }
+
   aimed = Luminaire {
     type_name: @type_name,
     x: 0.0,
@@ -54,4 +86,22 @@ pub fn PoleRow.aim_all(self, spacing: Length, length: Length) -> List<Aimed> {
   }.aim()
 
   @positions(spacing, length).map(x => aimed.moved_to(x))
+}
+
+pub fn total_luminaires(rows: [PoleRow], spacing: Length, length: Length) -> Int {
+  rows.sum(row => row.luminaire_count(spacing, length))
+}
+
+pub fn aim_rows(rows: [PoleRow], spacing: Length, length: Length) -> List<Aimed> {
+  claim result.size == total_luminaires(rows, spacing, length)
+  claim identical(result, rows.flat_map(row => row.aim_all(spacing, length)))
+
+  var aimed = List<Aimed>()
+  for index, row in rows {
+    invariant aimed.size == rows[..index].sum(done => done.luminaire_count(spacing, length))
+
+    aimed.append(row.aim_all(spacing, length))
+  }
+
+  aimed
 }
