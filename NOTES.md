@@ -1,7 +1,10 @@
 # Notes
 
 ## Open questions
-None.
+- **Should a job's total work have a limit?** It has none, since the ticket gives none. The time goes
+  with designs times points times luminaires, and each is limited only by itself. So 10,000 designs
+  of a 10 km road with 60,000 points and 500 luminaires are allowed, and would take about eight
+  hours, with nothing printed until the end.
 
 ## Rules that must always hold
 1. I'm told that a target is met only if my layout meets it, and that the class is met only if all
