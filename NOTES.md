@@ -1,10 +1,12 @@
 # Notes
 
 ## Open questions
-- **Should a job's total work have a limit?** It has none, since the ticket gives none. The time goes
-  with designs times points times luminaires, and each is limited only by itself. So 10,000 designs
-  of a 10 km road with 60,000 points and 500 luminaires are allowed, and would take about eight
-  hours, with nothing printed until the end.
+- **May a mirrored table start after C 112.5, or end before C 247.5?** The ticket says that its end
+  rows hold out to 90 and 270, however far that is. But a table that starts at 120 has nothing
+  between C 60 and C 120, and rule 8 forbids making up those 60 degrees. So it's refused, as it
+  would be if it were copied out whole, and so is one with a step of over 45 inside its list.
+- **Is a mirrored table with just one C angle meant to be the same all round?** It's taken so, at any
+  angle from 90 to 270, since that's what the ticket's words give and rule 8 allows one plane.
 
 ## Rules that must always hold
 1. I'm told that a target is met only if my layout meets it, and that the class is met only if all
@@ -17,12 +19,14 @@
 6. A point has the legend's colour for its illuminance, and more light never gets a lower band.
 7. The average that I'm judged by counts each lane in proportion to its width.
 8. No intensity is made up across more than 45 degrees of C, unless my table is one plane for all
-   round.
+   round. In a mirrored table, that counts the step from each end plane to its own reflection.
 9. No run works out a grid or draws a map that's over the limits, for any design that it tries.
 10. A design that's chosen, written into my layout and run alone, meets the class and gives the same
     report and image.
 11. No design tried with a wider spacing than the chosen one meets the class.
 12. Rows give the same light as their luminaires listed one by one, but for rounding.
+13. A mirrored table gives the same intensity at C as at 180 minus C, but for rounding.
+14. At the angles that I gave, the intensities are exactly my own.
 
 ## Other rules
 - The layout gives its class's four targets and spacing limit. No class is built in.
@@ -37,7 +41,8 @@
 - A message about a type's table gives its whole name, with JSON's escapes read and control
   characters escaped. A file that isn't valid JSON gets a line and a column, and no type's name.
 - An intensity is at most 1e12 candela, and is interpolated linearly in C and in gamma.
-- No symmetry is guessed in a table, except that one plane alone is the same all round.
+- No symmetry is guessed in a table that isn't `mirrored`, except that one plane alone is the same
+  all round.
 - A step in C that's over 45 degrees by 1e-13 or less counts as exactly 45, so that rounding can't
   refuse one such as 19.4 to 64.4.
 - A direction less than a billionth of a degree below a luminaire's horizontal counts as at it.
@@ -55,3 +60,4 @@
 - `null` isn't a way to leave out a field.
 - With `--spacings`, the layout still needs its `pole_spacing`, but no limit is checked against it.
 - Tilts are compared as numbers, so `5,5.0` and `0,-0` are refused. Neither option allows spaces.
+- A job's total work has no limit. Designs, points and luminaires are limited only one by one.
