@@ -102,6 +102,8 @@ test "the length may be left out only if there are rows, and is then one pole sp
 
 const good_table = `{"c_angles": [0], "gamma_angles": [0, 90], "candela": [[1, 2]]}`
 
+fn mirrored(value: Str) -> Text { good_table.replace("}", ", \"mirrored\": {value}}") }
+
 // Each kind of mistake in a table, with what its message has to say after the type's name.
 fn each_mistake() -> (Text, Text) {
   nine_planes = good_table.replace("[0],", "[0, 45, 90, 135, 180, 225, 270, 315, 360],")
@@ -118,6 +120,12 @@ fn each_mistake() -> (Text, Text) {
     ),
     (good_table.replace("}", `, "candela": []}`), `.candela, line 10": appears twice`),
     (good_table.replace(`"c_angles": [0],`, ""), `.c_angles, line 10": is needed`),
+    (mirrored("true"), `, line 10": c_angles must rise, and lie from 90 to 270`),
+    (mirrored("true").replace("[0],", "[90, 270],"), `, line 10": c_angles must go from 112.5`),
+    (mirrored(`"true"`), `.mirrored, line 10": must be true or false`),
+    (mirrored("1"), `.mirrored, line 10": must be true or false`),
+    (mirrored("[true]"), `.mirrored, line 10": must be true or false`),
+    (mirrored("null"), `.mirrored, line 10": is null`),
     (Text("null"), `, line 10": is null`),
     (Text("7"), `, line 10": must be an object`),
   )

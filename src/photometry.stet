@@ -8,15 +8,21 @@ pub type Gamma = F64 where 0.0 <= it <= 180.0, "must be from 0 to 180 degrees"
 pub type DownwardGamma = F64 where 0.0 <= it <= 90.0
 
 // `candela` has a row for each C angle, with an entry for each gamma angle. The table has to cover
-// every downward direction, so that no intensity is ever extrapolated.
+// every downward direction, with its reflection if it's mirrored, so that no intensity is ever
+// extrapolated.
 pub data IntensityTable {
   c_angles: List<CAngle>,
   gamma_angles: List<Gamma>,
   candela: List<List<Candela>>,
+  mirrored: Bool = false,  // the same on both sides of the plane through C 90 and C 270
 }
-  where rises_from_zero(c_angles), "c_angles must start at 0 and rise",
-    c_angles.size == 1 or goes_right_round(c_angles),
+  where mirrored or rises_from_zero(c_angles), "c_angles must start at 0 and rise",
+    mirrored or c_angles.size == 1 or goes_right_round(c_angles),
     "c_angles must go right round in steps of at most 45, or be just [0] if all planes are alike",
+    not mirrored or rises_within_half(c_angles),
+    "c_angles must rise, and lie from 90 to 270, in a mirrored table",
+    not mirrored or c_angles.size == 1 or covers_half(c_angles),
+    "c_angles must go from 112.5 or less to 247.5 or more in steps of at most 45, in a mirrored table",
     rises_from_zero(gamma_angles), "gamma_angles must start at 0 and rise",
     gamma_angles[gamma_angles.size - 1] >= 90.0, "gamma_angles must reach 90",
     candela.size == c_angles.size, "candela needs one row for each C angle",
@@ -27,19 +33,35 @@ pub data IntensityTable {
 
 pub IntensityTable is Json
 
-fn rises_from_zero(angles: [F64]) -> Bool {
-  angles.size > 0 and angles[0] == 0.0 and every i in 1..angles.size { angles[i - 1] < angles[i] }
+fn rises(angles: [F64]) -> Bool {
+  every i in 1..angles.size { angles[i - 1] < angles[i] }
+}
+
+fn rises_from_zero(angles: [F64]) -> Bool { angles.size > 0 and angles[0] == 0.0 and rises(angles) }
+
+fn rises_within_half(angles: [F64]) -> Bool {
+  angles.size > 0 and angles[0] >= 90.0 and angles[angles.size - 1] <= 270.0 and rises(angles)
 }
 
 // As floats, 64.4 - 19.4 is a little over 45. The allowance covers that rounding and no more, so
 // the limit is exact for angles of up to 12 places.
 const max_c_step = 45.0 + 1e-13
 
+fn has_small_steps(angles: [F64]) -> Bool {
+  every i in 1..angles.size { angles[i] - angles[i - 1] <= max_c_step }
+}
+
 // The last step is the one back to 360.
 fn goes_right_round(angles: [F64]) -> Bool {
+  angles.size > 0 and 360.0 - angles[angles.size - 1] <= max_c_step and has_small_steps(angles)
+}
+
+// The step beyond each end is the one to that plane's own reflection, twice as far as the mirror.
+fn covers_half(angles: [F64]) -> Bool {
   angles.size > 0
-    and 360.0 - angles[angles.size - 1] <= max_c_step
-    and every i in 1..angles.size { angles[i] - angles[i - 1] <= max_c_step }
+    and 2.0 * (angles[0] - 90.0) <= max_c_step
+    and 2.0 * (270.0 - angles[angles.size - 1]) <= max_c_step
+    and has_small_steps(angles)
 }
 
 // The two neighbouring entries on either side of an angle, and how far it is from one to the other.
@@ -75,15 +97,17 @@ spec fn IntensityTable.is_near_next(self, plane: Int) -> Bool {
 
 // Interpolates linearly in both angles.
 pub fn IntensityTable.intensity(self, c: CAngle, gamma: DownwardGamma) -> Candela {
-  claim any plane in 0..@c_angles.size {
-    any cone in 0..@gamma_angles.size - 1 {
-      @surrounds(plane, cone, c, gamma)
-        and @is_between_corners(plane, cone, result)
-        and (@c_angles.size == 1 or @is_near_next(plane))
+  claim if not @mirrored {
+    any plane in 0..@c_angles.size {
+      any cone in 0..@gamma_angles.size - 1 {
+        @surrounds(plane, cone, c, gamma)
+          and @is_between_corners(plane, cone, result)
+          and (@c_angles.size == 1 or @is_near_next(plane))
+      }
     }
   }
 
-  planes = @c_span(c)
+  planes = @c_span(if @mirrored { @within_half(c) } else { c })
   cones = @gamma_span(gamma)
   first = @candela[planes.from]
   second = @candela[planes.to]
@@ -92,6 +116,15 @@ pub fn IntensityTable.intensity(self, c: CAngle, gamma: DownwardGamma) -> Candel
     blend(second[cones.from], second[cones.to], cones.fraction),
     planes.fraction,
   )
+}
+
+// Returns the angle, from a mirrored table's first to its last, that has the same light as c. The
+// direction is reflected, and not the table, so that the angles that were given are never rounded.
+fn IntensityTable.within_half(self, c: CAngle) -> CAngle {
+  reflected = if c < 90.0 { 180.0 - c } else if c > 270.0 { 540.0 - c } else { F64(c) }
+
+  // The first and last rows hold as far as the mirror.
+  reflected.clamp(@c_angles[0], @c_angles[@c_angles.size - 1])
 }
 
 // After the last plane comes the first one again, at 360 degrees.

@@ -64,8 +64,9 @@ test "equal entries give exactly that intensity" (level: Candela, c: CAngle, gam
 }
 
 // Returns why a table is refused, or "" if it's accepted.
-fn refusal(c_angles: Str, gamma_angles: Str, candela: Str) -> Text {
-  text = "\{\"c_angles\": {c_angles}, \"gamma_angles\": {gamma_angles}, \"candela\": {candela}}"
+fn refusal(c_angles: Str, gamma_angles: Str, candela: Str, mirrored: Bool = false) -> Text {
+  fields = "\"c_angles\": {c_angles}, \"gamma_angles\": {gamma_angles}, \"candela\": {candela}"
+  text = if mirrored { "\{{fields}, \"mirrored\": true}" } else { "\{{fields}}" }
   _ = json.decode<IntensityTable>(text) catch e { return "{e}" }
   ""
 }
@@ -106,8 +107,8 @@ test "a table is accepted exactly when every direction is within 22.5 degrees of
 type Degrees = Decimal(12)
 type FirstStep = Degrees where 0 < it < 45
 
-fn refusal_of_planes(planes: [Degrees]) -> Text {
-  refusal("{planes}", "[0, 90]", "{planes.map(_ => [1, 2])}")
+fn refusal_of_planes(planes: [Degrees], mirrored: Bool = false) -> Text {
+  refusal("{planes}", "[0, 90]", "{planes.map(_ => [1, 2])}", mirrored)
 }
 
 // As floats, 64.4 - 19.4 is a little over 45.
@@ -149,4 +150,113 @@ test "no table that's accepted gives C 0 and C 360 two intensities" (
   text = "\{\"c_angles\": {planes}, \"gamma_angles\": [0, 90], \"candela\": {rows}}"
   lamp = json.decode<IntensityTable>(text) catch _ { return }
   expect lamp.intensity(360.0, gamma) == lamp.intensity(0.0, gamma)
+}
+
+// Half a table that stops short of the mirror at both ends.
+fn five_planes() -> IntensityTable {
+  IntensityTable {
+    c_angles: [100.0, 140.0, 180.0, 220.0, 250.0],
+    gamma_angles: [0.0, 60.0, 90.0],
+    candela: eight_planes().candela[..5],
+    mirrored: true,
+  }
+}
+
+test "a mirrored table has the light of 180 minus C on its other side" {
+  (given, reflected, candela) =
+    each((120.0, 60.0, 600.0), (180.0, 0.0, 300.0), (180.0, 360.0, 300.0), (235.0, 305.0, 225.0))
+  expect five_planes().intensity(given, 60.0) == candela
+  expect five_planes().intensity(reflected, 60.0) == candela
+}
+
+test "a mirrored table's first and last rows hold across the mirror" {
+  expect five_planes().intensity(each(80.0, 85.0, 90.0, 99.0, 100.0), 75.0) == 200.0
+  expect five_planes().intensity(each(250.0, 251.0, 270.0, 280.0, 290.0), 75.0) == 101.0
+}
+
+test "a mirrored table of one plane is the same all round" (c: CAngle) {
+  plane: CAngle = each(90.0, 133.3, 180.0, 270.0)
+  lamp = IntensityTable { ..five_planes(), c_angles: [plane], candela: [[90.0, 10.0, 0.0]] }
+  expect lamp.intensity(c, 15.0) == 70.0
+}
+
+type Offset = F64 where 0.0 <= it <= 22.5
+
+// Returns a half table whose end planes are this far from the mirror.
+fn half_table(start: Offset, end: Offset, entries: [[Candela; 3]; 6]) -> IntensityTable {
+  IntensityTable {
+    c_angles: [90.0 + start, 130.1, 163.7, 199.9, 233.3, 270.0 - end],
+    gamma_angles: [0.0, 33.3, 90.0],
+    candela: entries.map(row => [row[0], row[1], row[2]]),
+    mirrored: true,
+  }
+}
+
+test "a mirrored table's own angles give its own entries" (
+  start: Offset,
+  end: Offset,
+  entries: [[Candela; 3]; 6],
+) {
+  lamp = half_table(start, end, entries)
+  for plane, c in lamp.c_angles {
+    for cone, gamma in lamp.gamma_angles { expect lamp.intensity(c, gamma) == entries[plane][cone] }
+  }
+}
+
+test "a mirrored table is the same at C and at 180 minus C, but for rounding" (
+  start: Offset,
+  end: Offset,
+  entries: [[Candela; 3]; 6],
+  c: CAngle,
+  gamma: DownwardGamma,
+) {
+  lamp = half_table(start, end, entries)
+  difference = lamp.intensity(c, gamma) - lamp.intensity((180.0 - c).floor_mod(360.0), gamma)
+  expect difference.abs() <= 1e-13 * entries.sum(row => row.sum(entry => F64(entry)))
+}
+
+test "a mirrored table's angles must rise, and lie from 90 to 270" {
+  expect refusal_of_planes([90, 135, 180, 225, 270], mirrored: true) == ""
+  planes: List<Degrees> = each(
+    [],
+    [0],
+    [89.999, 130, 170, 210, 250],
+    [110, 150, 190, 230, 270.001],
+    [90, 135, 180, 180, 225, 270],
+    [270, 225, 180, 135, 90],
+    [0, 45, 90, 135, 180, 225, 270, 315],
+  )
+
+  expect refusal_of_planes(planes, mirrored: true).contains("must rise, and lie from 90 to 270")
+}
+
+test "a mirrored table's rows and gamma angles are checked as a whole one's are" {
+  expect refusal("[180]", "[0, 85]", "[[1, 2]]", mirrored: true).contains("must reach 90")
+  expect refusal("[180]", "[0, 90]", "[]", mirrored: true).contains("one row for each C angle")
+  expect refusal("[180]", "[0, 90]", "[[1]]", mirrored: true).contains("one entry for each gamma")
+}
+
+test "a mirrored table may have steps of exactly 45, across the mirror too, and no larger" {
+  var planes: List<Degrees> = [112.5, 157.5, 202.5, 247.5]
+  expect refusal_of_planes(planes, mirrored: true) == ""
+
+  planes[each(0..4)] += each(Degrees(0.000_000_000_001), Degrees(-0.000_000_000_001))
+  expect refusal_of_planes(planes, mirrored: true).contains("from 112.5 or less to 247.5 or more")
+}
+
+test "a mirrored table is accepted exactly when it would be if it were copied out whole" {
+  // This is every choice of two or more planes at multiples of 22.5 degrees.
+  chosen = each(0..512)
+  planes = [0, 1, 2, 3, 4, 5, 6, 7, 8]
+    .filter(step => (chosen >> step) & 1 == 1)
+    .map(step => 90.0 + 22.5 * F64(step))
+  if planes.size < 2 { return }
+
+  whole = planes + planes.map(c => (180.0 - c).floor_mod(360.0))
+  is_whole = every c in 0..360 {
+    whole.any(plane => not (22.5 < (F64(c) - plane).abs() < 337.5))
+  }
+
+  reason = refusal("{planes}", "[0, 90]", "{planes.map(_ => [1, 2])}", mirrored: true)
+  if is_whole { expect reason == "" } else { expect reason.contains("steps of at most 45") }
 }
