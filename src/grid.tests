@@ -24,24 +24,35 @@ test "a thousand luminaires all count, however far away they are" {
   expect (grid.rows[1][0] - expected).abs() <= 1e-12 * expected
 }
 
-// The model's two types of luminaire. Each is a formula that a table can hold exactly, and no two
-// sides of either are alike.
+// The model's types of luminaire. Each is a formula that a table can hold exactly. No two sides of
+// the first two are alike, and the third is given as half a table.
 table Kind | power: F64 {
   weak     | 1.0
   strong   | 7.0
+  mirrored | 3.0
 }
 
 fn model_candela(kind: Kind, c: F64, gamma: F64) -> F64 {
-  kind.power * (100.0 + min(c, 3.0 * (360.0 - c))) * gamma
+  if kind is not :mirrored {
+    return kind.power * (100.0 + min(c, 3.0 * (360.0 - c))) * gamma
+  }
+
+  // This goes by the angle to C 90, either way round, and is level beyond the table's two ends.
+  from_ahead = min((c - 90.0).abs(), 450.0 - c)
+  kind.power * (300.0 - from_ahead.clamp(7.5, 160.0)) * gamma
 }
 
 fn table_for(kind: Kind) -> IntensityTable {
-  c_angles: List<photometry.CAngle> = [
-    0.0, 40.0, 60.0, 100.0, 135.0, 180.0, 225.0, 270.0, 300.0, 325.0,
-  ]
+  mirrored = kind is :mirrored
+  c_angles: List<photometry.CAngle> = if mirrored {
+    [97.5, 135.0, 170.0, 205.0, 250.0]
+  } else {
+    [0.0, 40.0, 60.0, 100.0, 135.0, 180.0, 225.0, 270.0, 300.0, 325.0]
+  }
+
   gamma_angles: List<photometry.Gamma> = [0.0, 10.0, 55.0, 100.0, 180.0]
   candela = c_angles.map(c => gamma_angles.map(g => photometry.Candela(model_candela(kind, c, g))))
-  IntensityTable { c_angles, gamma_angles, candela }
+  IntensityTable { c_angles, gamma_angles, candela, mirrored }
 }
 
 type Place = Int where -20 <= it <= 50

@@ -6,6 +6,7 @@ import server/scenarios {
 }
 import ./bands { Colour }
 import ./luminaire { Luminaire }
+import ./photometry { IntensityTable }
 import ./pole_row { PoleRow }
 import ./road { Metres, Road }
 import ./samples { high_street, legend_steps, one_lamp, street_in_rows }
@@ -138,7 +139,12 @@ test "a layout that can't be used exits with 2, and gets no report" with scenari
 }
 
 // A table as it's typed in, which needn't be a valid one.
-data Pasted is Json { c_angles: List<Int>, gamma_angles: List<F64>, candela: List<List<F64>> }
+data Pasted is Json {
+  c_angles: List<Int>,
+  gamma_angles: List<F64>,
+  candela: List<List<F64>>,
+  mirrored: Bool? = none,
+}
 
 // Returns the example's table, with just these of its rows.
 fn pasted(c_angles: [Int], rows: [Int]) -> Pasted {
@@ -154,14 +160,19 @@ fn eight_planes() -> Pasted {
   pasted([0, 45, 90, 135, 180, 225, 270, 315, 360], [0, 1, 3, 5, 6, 7, 9, 11, 0])
 }
 
+// Returns the layout's text, with this table as its only type.
+fn with_table(street: Layout, intensities: Pasted) -> Text {
+  json.encode(Layout { ..street, types: Frozen.of(Map()) })
+    .replace(`"types":{}`, "\"types\":\{\"street\":{json.encode(intensities)}}")
+}
+
 // Returns a layout with this table on poles down the middle of the road.
 fn lit_by(intensities: Pasted) -> Text {
   var street = single_row(y: 5.25, tilt: 0.0)
   street.class.minimum = 6.0
   street.class.overall_uniformity = 0.0
   street.class.lengthwise_uniformity = 0.0
-  street.types = Frozen.of(Map())
-  json.encode(street).replace(`"types":{}`, "\"types\":\{\"street\":{json.encode(intensities)}}")
+  with_table(street, intensities)
 }
 
 // Runs a layout that has to be refused with no report and no new image, and returns the message.
@@ -620,4 +631,173 @@ fn rewritten(street: Layout, spacing: road.Length, tilt: luminaire.Tilt) -> Layo
     pole_spacing: spacing,
     pole_rows: street.rows().map(row => PoleRow { ..row, tilt }),
   }
+}
+
+const high_street_half: [u8] = embed "../examples/high-street-half.json"
+
+fn street_half() -> Pasted {
+  pasted([90, 120, 150, 180, 210, 240, 270], [3, 4, 5, 6, 7, 8, 9])
+}
+
+// Runs that example, and expects the same report and image with its table copied out whole.
+fn expect_half_and_whole(options: Str, stdout: Str) {
+  write_file("half.json", high_street_half)
+  expect run_command("half.json -o half.ppm -s 2 {options}") == CommandResult { stdout }
+
+  whole = pasted(List.filled_by(12, plane => 30 * plane), [6, 5, 4, 3, 4, 5, 6, 7, 8, 9, 8, 7])
+  write_file("whole.json", with_table(one_span(), Pasted { ..whole, mirrored: false }))
+  expect run_command("whole.json -o whole.ppm -s 2 {options}") == CommandResult { stdout }
+  expect read_image("half.ppm") == read_image("whole.ppm")
+}
+
+test "rows with half a table light the road as they do with the whole of it" with scenarios {
+  stdout = """
+    Luminaires in rows: 7, spaced 48 m
+    Grid: 32 points along the road, 1.500 m apart, by 9 across
+
+                           Result     Target
+    Average illuminance     15.80 lx   10.00 lx  met
+    Minimum illuminance      8.09 lx    3.00 lx  met
+    Overall uniformity       0.51       0.40     met
+    Lengthwise uniformity    0.30       0.30     met
+
+    Class High street: met
+
+    """
+  with_tool(() => expect_half_and_whole("", stdout))
+}
+
+test "a search with half a table chooses as it does with the whole of it" with scenarios {
+  stdout = """
+    Tilt 0: met at 40 to 44 m
+    Tilt 10: met at 40 to 50 m
+    Chosen: spacing 50 m, tilt 10
+
+    Luminaires in rows: 7, spaced 50 m
+    Grid: 34 points along the road, 1.471 m apart, by 9 across
+
+                           Result     Target
+    Average illuminance     14.96 lx   10.00 lx  met
+    Minimum illuminance      7.86 lx    3.00 lx  met
+    Overall uniformity       0.52       0.40     met
+    Lengthwise uniformity    0.31       0.30     met
+
+    Class High street: met
+
+    """
+  with_tool(() => expect_half_and_whole("--spacings 40:56:2 --tilts 0,10", stdout))
+}
+
+// Returns a short street with these luminaires. It has the example's whole table as "street".
+fn side_street(lantern: IntensityTable, luminaires: [Luminaire]) -> Layout {
+  example = Layout.parse(high_street)
+  var types: Map<Text, IntensityTable> = Map.of_pairs([("lantern", lantern)])
+  types["street"] = example.types.get("street") else panic("the example has this type")
+  Layout {
+    road: Road { carriageway_width: 7, lane_widths: [3.5, 3.5], length: 20 },
+    class: layout.LightingClass {
+      name: "Side street",
+      max_spacing: 2,
+      average: 7.5,
+      minimum: 1.5,
+      overall_uniformity: 0.25,
+      lengthwise_uniformity: 0.0,
+    },
+    maintenance_factor: 0.9,
+    luminaires: some(copy luminaires),
+    types: Frozen.of(types),
+  }
+}
+
+const between_the_axes = """
+  \{
+    "mirrored": true,
+    "c_angles": [97.5, 112.5, 127.5, 142.5, 157.5, 172.5, 187.5, 202.5, 217.5, 232.5, 247.5, 262.5],
+    "gamma_angles": [0, 15, 30, 45, 55, 65, 72, 80, 90],
+    "candela": [
+      [1900, 2140, 2390, 2440, 2070, 1670, 1200, 310, 0],
+      [1900, 2120, 2370, 2490, 2240, 2000, 1500, 380, 0],
+      [1900, 2080, 2330, 2590, 2650, 2740, 2190, 560, 0],
+      [1900, 2010, 2260, 2750, 3280, 3880, 3260, 830, 0],
+      [1900, 1990, 2240, 2810, 3520, 4320, 3660, 940, 0],
+      [1900, 2000, 2250, 2770, 3360, 4020, 3400, 860, 0],
+      [1900, 1910, 2000, 2290, 2660, 3100, 2590, 660, 0],
+      [1900, 1700, 1490, 1380, 1420, 1540, 1260, 320, 0],
+      [1900, 1590, 1200, 860, 700, 630, 480, 120, 0],
+      [1900, 1560, 1140, 740, 520, 360, 240, 60, 0],
+      [1900, 1550, 1110, 680, 410, 220, 120, 30, 0],
+      [1900, 1550, 1100, 660, 400, 210, 110, 20, 0]
+    ]
+  }
+  """
+
+test "half a table may be measured between the axes" with scenarios {
+  street = side_street(json.decode<IntensityTable>(between_the_axes), [
+    Luminaire { type_name: "lantern", x: 9.0, y: 2.0, height: 8, tilt: 10.0 },
+  ])
+
+  stdout = """
+    Grid: 10 points along the road, 2.000 m apart, by 6 across
+
+                           Result     Target
+    Average illuminance     15.60 lx    7.50 lx  met
+    Minimum illuminance      6.62 lx    1.50 lx  met
+    Overall uniformity       0.42       0.25     met
+    Lengthwise uniformity    0.36       0.00     met
+
+    Class Side street: met
+
+    """
+  with_tool(() => { expect run_on(street) == CommandResult { stdout } })
+}
+
+test "the mirror tilts and turns with its luminaire, beside a whole table" with scenarios {
+  lantern = Layout.parse(high_street_half).types.get("street") else panic("it has this type")
+  street = side_street(lantern, [
+    Luminaire { type_name: "lantern", x: -2.0, y: 1.0, height: 8, tilt: 15.0, rotation: -60.0 },
+    Luminaire { type_name: "street", x: 18.0, y: 7.5, height: 7, rotation: 180.0 },
+  ])
+
+  stdout = """
+    Grid: 10 points along the road, 2.000 m apart, by 6 across
+
+                           Result     Target
+    Average illuminance     22.37 lx    7.50 lx  met
+    Minimum illuminance     15.89 lx    1.50 lx  met
+    Overall uniformity       0.71       0.25     met
+    Lengthwise uniformity    0.50       0.00     met
+
+    Class Side street: met
+
+    """
+  with_tool(() => { expect run_on(street) == CommandResult { stdout } })
+}
+
+test "a half table must say that it's mirrored, and a whole one mustn't" with scenarios {
+  whole = pasted(List.filled_by(12, plane => 30 * plane), List.filled_by(12, row => row))
+  with_tool(() => {
+    expect refusal(lit_by(Pasted { ..street_half(), mirrored: each(none, some(false)) }))
+      .contains(`"types.street": c_angles must start at 0 and rise`)
+    expect refusal(lit_by(Pasted { ..whole, mirrored: true }))
+      .contains(`"types.street": c_angles must rise, and lie from 90 to 270`)
+  })
+}
+
+test "a half table with planes missing is refused" with scenarios {
+  from_120 = pasted([120, 150, 180, 210, 240, 270], [4, 5, 6, 7, 8, 9])
+  as_far_as_180 = pasted([90, 120, 150, 180], [3, 4, 5, 6])
+  every_third = pasted([90, 180, 270], [3, 6, 9])
+  source = lit_by(Pasted { ..each(from_120, as_far_as_180, every_third), mirrored: true })
+  with_tool(() => {
+    expect refusal(source)
+      .contains(`"types.street": c_angles must go from 112.5 or less to 247.5 or more in steps`)
+  })
+}
+
+test "if mirrored isn't true or false, the message has the type and the field" with scenarios {
+  source = json.encode(Layout.parse(high_street_half))
+  with_tool(() => {
+    expect refusal(source.replace(`"mirrored":true`, `"mirrored":"yes"`))
+      == "aiming: layout.json: \"types.street.mirrored\": must be true or false\n"
+  })
 }
