@@ -79,8 +79,14 @@ spec fn IntensityTable.surrounds(self, plane: Int, cone: Int, c: F64, gamma: F64
 spec fn IntensityTable.is_between_corners(self, plane: Int, cone: Int, value: F64) -> Bool {
   require 0 <= plane < @c_angles.size, 0 <= cone < @gamma_angles.size - 1
 
-  first = @candela[plane]
-  second = @candela[if plane == @c_angles.size - 1 { 0 } else { plane + 1 }]
+  next = if plane == @c_angles.size - 1 { 0 } else { plane + 1 }
+  is_between(@candela[plane], @candela[next], cone, value)
+}
+
+// Whether the value is between the two rows' entries for this cone and the next.
+spec fn is_between(first: [Candela], second: [Candela], cone: Int, value: F64) -> Bool {
+  require 0 <= cone < first.size - 1, cone < second.size - 1
+
   (a, b, c, d) = (first[cone], first[cone + 1], second[cone], second[cone + 1])
   (a <= value or b <= value or c <= value or d <= value)
     and (value <= a or value <= b or value <= c or value <= d)
@@ -95,6 +101,21 @@ spec fn IntensityTable.is_near_next(self, plane: Int) -> Bool {
   next - @c_angles[plane] <= 45.0 + 1e-13
 }
 
+// Whether these planes of a mirrored table are the ones on either side of c, and at most 45 degrees
+// apart. Beyond each end of the list, they're the end plane and its own reflection.
+spec fn IntensityTable.encloses_in_half(self, from: Int, to: Int, c: F64) -> Bool {
+  require 0 <= from <= to < @c_angles.size
+
+  (low, high) = (F64(@c_angles[from]), F64(@c_angles[to]))
+  if from == to {
+    @c_angles.size == 1
+      or (from == 0 and c <= low and 2.0 * (low - 90.0) <= 45.0 + 1e-13)
+      or (to == @c_angles.size - 1 and high <= c and 2.0 * (270.0 - high) <= 45.0 + 1e-13)
+  } else {
+    to == from + 1 and low <= c <= high and high - low <= 45.0 + 1e-13
+  }
+}
+
 // Interpolates linearly in both angles.
 pub fn IntensityTable.intensity(self, c: CAngle, gamma: DownwardGamma) -> Candela {
   claim if not @mirrored {
@@ -107,20 +128,65 @@ pub fn IntensityTable.intensity(self, c: CAngle, gamma: DownwardGamma) -> Candel
     }
   }
 
+  // This is about the half that's given, and other_half_is_reflected covers the rest.
+  claim if @mirrored and 90.0 <= c <= 270.0 {
+    any from in 0..@c_angles.size {
+      any to in from..@c_angles.size {
+        any cone in 0..@gamma_angles.size - 1 {
+          @encloses_in_half(from, to, c)
+            and @gamma_angles[cone] <= gamma <= @gamma_angles[cone + 1]
+            and is_between(@candela[from], @candela[to], cone, result)
+        }
+      }
+    }
+  }
+
+  // At the table's own angles, nothing is rounded.
+  claim every plane, given_c in @c_angles {
+    every cone, given_gamma in @gamma_angles {
+      if c == given_c and gamma == given_gamma { result == @candela[plane][cone] }
+    }
+  }
+
   planes = @c_span(if @mirrored { @within_half(c) } else { c })
   cones = @gamma_span(gamma)
   first = @candela[planes.from]
   second = @candela[planes.to]
-  blend(
+  candela = blend(
     blend(first[cones.from], first[cones.to], cones.fraction),
     blend(second[cones.from], second[cones.to], cones.fraction),
     planes.fraction,
   )
+
+  spec is_held = c < @c_angles[0] or planes.from == @c_angles.size - 1
+  spec to = if is_held { planes.from } else { planes.to }
+  prove if @mirrored and 90.0 <= c <= 270.0 and is_held { planes.fraction == 0.0 }
+  prove if @mirrored and 90.0 <= c <= 270.0 { @encloses_in_half(planes.from, to, c) }
+  prove if @mirrored and 90.0 <= c <= 270.0 {
+    is_between(@candela[planes.from], @candela[to], cones.from, candela)
+  }
+
+  candela
+}
+
+// Each direction outside the half that's given has the light of 180 minus C, taken round the
+// circle. Only that subtraction is rounded.
+pub proof fn other_half_is_reflected(lamp: IntensityTable, c: CAngle, gamma: DownwardGamma) {
+  require lamp.mirrored
+
+  claim if c < 90.0 { lamp.intensity(c, gamma) == lamp.intensity(180.0 - c, gamma) }
+  claim if c > 270.0 { lamp.intensity(c, gamma) == lamp.intensity(540.0 - c, gamma) }
 }
 
 // Returns the angle, from a mirrored table's first to its last, that has the same light as c. The
 // direction is reflected, and not the table, so that the angles that were given are never rounded.
 fn IntensityTable.within_half(self, c: CAngle) -> CAngle {
+  require @mirrored
+
+  claim every angle in @c_angles {
+    if c == angle { result == c }
+  }
+
   reflected = if c < 90.0 { 180.0 - c } else if c > 270.0 { 540.0 - c } else { F64(c) }
 
   // The first and last rows hold as far as the mirror.
@@ -129,6 +195,17 @@ fn IntensityTable.within_half(self, c: CAngle) -> CAngle {
 
 // After the last plane comes the first one again, at 360 degrees.
 fn IntensityTable.c_span(self, c: CAngle) -> Span {
+  claim result.from < @c_angles.size and @c_angles[result.from] <= c
+  claim if result.from == @c_angles.size - 1 {
+    result.to == 0
+  } else {
+    result.to == result.from + 1 and c < @c_angles[result.to]
+  }
+
+  claim every plane, angle in @c_angles {
+    if c == angle { result.from == plane and result.fraction == 0.0 }
+  }
+
   from = @c_angles.partition_point(angle => angle <= c) - 1
   if from + 1 < @c_angles.size {
     Span { from, to: from + 1, fraction: fraction_between(@c_angles[from], @c_angles[from + 1], c) }
@@ -138,17 +215,31 @@ fn IntensityTable.c_span(self, c: CAngle) -> Span {
 }
 
 fn IntensityTable.gamma_span(self, gamma: DownwardGamma) -> Span {
+  claim result.to == result.from + 1 and result.to < @gamma_angles.size
+  claim @gamma_angles[result.from] <= gamma <= @gamma_angles[result.to]
+  claim every cone, angle in @gamma_angles {
+    if gamma == angle {
+      (result.from == cone and result.fraction == 0.0)
+        or (result.to == cone and result.fraction == 1.0)
+    }
+  }
+
   to = max(1, @gamma_angles.partition_point(angle => angle < gamma))
   fraction = fraction_between(@gamma_angles[to - 1], @gamma_angles[to], gamma)
   Span { from: to - 1, to, fraction }
 }
 
 fn fraction_between(low: F64, high: F64, angle: F64) -> F64 {
+  claim if angle == low { result == 0.0 }
+  claim if 0.0 <= low < high <= 360.0 and angle == high { result == 1.0 }
+
   if angle == low { 0.0 } else { (angle - low) / (high - low) }
 }
 
 fn blend(from: Candela, to: Candela, fraction: F64) -> Candela {
   claim from <= result <= to or to <= result <= from
+  claim if fraction == 0.0 { result == from }
+  claim if fraction == 1.0 { result == to }
 
   // Rounding alone can take the sum just outside its two ends.
   (from * (1.0 - fraction) + to * fraction).clamp(min(from, to), max(from, to))
