@@ -63,6 +63,8 @@ fn compute_row(layout: Layout, luminaires: [Aimed], xs: [F64], y: F64) -> List<L
     spec earlier = row
     for column, x in xs {
       invariant every at in 0..column { share(layout, each, xs[at], y) returns _ }
+
+      // The columns that are done have had this luminaire's light added once.
       invariant every at in 0..column {
         identical(F64(row[at]), earlier[at] + share(layout, each, xs[at], y))
       }
