@@ -801,3 +801,10 @@ test "if mirrored isn't true or false, the message has the type and the field" w
       == "aiming: layout.json: \"types.street.mirrored\": must be true or false\n"
   })
 }
+
+test "README.md's half table is accepted, and is mirrored" {
+  page = readme.utf8() else panic("README.md is text")
+  rest = page.split_text("```json\n").get(1) else panic("README.md shows a table")
+  lantern = json.decode_strict<IntensityTable>(rest.cut_text("```").0)
+  expect lantern.intensity(45.0, 65.0) == 3310.0
+}
