@@ -808,3 +808,14 @@ test "README.md's half table is accepted, and is mirrored" {
   lantern = json.decode_strict<IntensityTable>(rest.cut_text("```").0)
   expect lantern.intensity(45.0, 65.0) == 3310.0
 }
+
+fn half_example() -> Layout { Layout.parse(high_street_half) }
+
+test "a search is refused if the study is shorter than its widest spacing" with scenarios {
+  var street = half_example()
+  street.road.length = 12
+  with_tool(() => {
+    expect refusal(json.encode(street), "--spacings 30:200:1")
+      == "aiming: --spacings needs a road.length of at least 200 m, the widest spacing to be tried\n"
+  })
+}
