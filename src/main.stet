@@ -190,6 +190,13 @@ fn run(options: Options) -> Bool {
     }
   }
 
+  // A search of spacings never judges one, or chooses one, on less road than that.
+  claim before Grid.compute(design) {
+    if options.spacings is not none {
+      design.pole_spacing is some(spacing) and spacing <= design.study_length()
+    }
+  }
+
   // There's no report without an image.
   claim before io.with_stdout(_) { save_image returned _ }
 
