@@ -27,6 +27,7 @@
 12. Rows give the same light as their luminaires listed one by one, but for rounding.
 13. A mirrored table gives the same intensity at C as at 180 minus C, but for rounding.
 14. At the angles that I gave, the intensities are exactly my own.
+15. A search by `--spacings` never chooses a spacing that's longer than the road it studied.
 
 ## Other rules
 - The layout gives its class's four targets and spacing limit. No class is built in.

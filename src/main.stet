@@ -10,7 +10,7 @@ import ./legend { Legend }
 import ./limits { AskedScale }
 import ./picture { Picture }
 import ./report
-import ./search { Search }
+import ./search { Search, check_study }
 import ./trials { Spacings, Tilts }
 
 // Draws the light that a layout of luminaires puts on a road, and reports whether it meets the
@@ -121,6 +121,10 @@ fn run_search(options: Options, layout: Layout) -> Bool {
   some(search) = Search.of(layout, options.spacings, options.tilts) else {
     option = if options.spacings is none { "--tilts" } else { "--spacings" }
     fail Failure.bad_input("{option} needs a layout with pole_rows")
+  }
+
+  if options.spacings is some(spacings) {
+    check_study(layout, spacings) catch e { fail Failure.bad_input("{e}") }
   }
 
   scale = limits.check_search(layout, search, options.scale) catch e {

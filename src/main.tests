@@ -816,6 +816,27 @@ test "a search is refused if the study is shorter than its widest spacing" with 
   street.road.length = 12
   with_tool(() => {
     expect refusal(json.encode(street), "--spacings 30:200:1")
-      == "aiming: --spacings needs a road.length of at least 200 m, the widest spacing to be tried\n"
+      == "aiming: --spacings needs a road.length of at least 200 m, its widest spacing\n"
+  })
+}
+
+test "a study has to cover the widest spacing that's tried, and not TO or the layout's own"
+    with scenarios {
+  var street = half_example()
+  street.pole_spacing = 80
+  street.road.length = 50.5
+  with_tool(() => {
+    expect run_on(street, "-s 1 --spacings 30.5:55:5").stdout.contains("\nChosen: ")
+
+    street.road.length = 50.499
+    expect refusal(json.encode(street), "--spacings 30.5:55:5").contains("at least 50.5 m,")
+  })
+}
+
+test "a short study is refused before the limits on size" with scenarios {
+  options = each("0.001:1000000:0.001", "1000000:1000000:1 --scale 9999")
+  with_tool(() => {
+    expect refusal(json.encode(street_in_rows()), "--spacings {options}")
+      .contains("road.length of at least 1000000 m,")
   })
 }

@@ -3,7 +3,7 @@ import printf
 import ./assessment { Comparison, Figures }
 import ./grid { Grid }
 import ./layout { Layout }
-import ./road { Length }
+import ./road { Length, metres }
 import ./search { Outcome, Search }
 import ./trials { TypedTilt }
 
@@ -109,8 +109,6 @@ fn ranges(rising: [Length], step: Length) -> Text {
 }
 
 fn tilt_name(tilt: TypedTilt?) -> Text { tilt?.text else "as given" }
-
-fn metres(length: Length) -> Text { length.text().without_trailing_zeros() }
 
 fn comparison_line(comparison: Comparison) -> Text {
   claim judges(result, comparison.measure.label, comparison.value >= comparison.target)

@@ -6,6 +6,8 @@ import json { Json }
 pub type Metres = Decimal(3)
 pub type Length = Metres where 0 < it <= 1_000_000, "must be above 0 and at most 1000000 metres"
 
+pub fn metres(length: Length) -> Text { length.text().without_trailing_zeros() }
+
 // This is odd, so that one row of points runs down the middle of each lane.
 pub const rows_per_lane = 3
 const min_columns = 10

@@ -3,7 +3,7 @@ import ./assessment { Figures }
 import ./grid { Grid }
 import ./layout { Layout }
 import ./pole_row { PoleRow }
-import ./road { Length }
+import ./road { Length, metres }
 import ./trials { Spacings, Tilts, TypedTilt }
 
 // With no tilt, each row keeps its own.
@@ -60,6 +60,24 @@ pub fn Search.of(layout: Layout, spacings: Spacings?, tilts: Tilts?) -> Search? 
   Search {
     spacings: spacings else Spacings { from: own, to: own, step: own },
     tilts: if tilts is some(given) { given.list.map(tilt => some(tilt)) } else { [none] },
+  }
+}
+
+// Why a layout's study can't show that a spacing suits the whole road.
+pub type UnfitStudy = | too_short(widest: Length)
+
+pub UnfitStudy is Shown {
+  fn text(self) -> Text {
+    match self {
+      :too_short(widest) =>
+        "--spacings needs a road.length of at least {metres(widest)} m, its widest spacing"
+    }
+  }
+}
+
+pub fn check_study(layout: Layout, spacings: Spacings) {
+  if layout.road.length is some(length) and length < spacings.widest() {
+    fail UnfitStudy.too_short(spacings.widest())
   }
 }
 

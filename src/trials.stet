@@ -7,11 +7,16 @@ pub data Spacings { from: Length, to: Length, step: Length } where from <= to
 // There can be a billion, so check this before asking for the list.
 pub fn Spacings.count(self) -> Int { (@to.units - @from.units) / @step.units + 1 }
 
+// The widest that's tried, which is less than `to` if the steps don't land on that.
+pub fn Spacings.widest(self) -> Length { Metres.units(@from.units + (@count() - 1) * @step.units) }
+
 pub fn Spacings.list(self) -> List<Length> {
   claim result.size == @count()
   claim every index, spacing in result {
     spacing.units == @from.units + index * @step.units and @from <= spacing <= @to
   }
+
+  claim result[result.size - 1] == @widest()
 
   // The next one would be past the end.
   claim @from.units + result.size * @step.units > @to.units

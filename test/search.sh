@@ -2,11 +2,11 @@
 # Runs the most designs, and then the most luminaires in rows, through the built program.
 set -eu
 
-# Writes a layout with one staggered row, given its spacing and its tilt.
+# Writes a layout with one staggered row, given its spacing and its tilt. It studies $length metres.
 write_layout() {
   cat > lane.json <<JSON
 {
-  "road": {"carriageway_width": 3.5, "lane_widths": [3.5], "length": 30},
+  "road": {"carriageway_width": 3.5, "lane_widths": [3.5], "length": $length},
   "class": {
     "name": "Lane", "max_spacing": 3, "average": 0, "minimum": 5,
     "overall_uniformity": 0, "lengthwise_uniformity": 0
@@ -30,9 +30,11 @@ expect_same_alone() {
   cmp searched.ppm alone.ppm
 }
 
+length=60
 expect_same_alone --spacings 10:59.99:0.01 --tilts 5,-5
 grep -q '^Tilt 5: met at 10 to ' searched
 
+length=30
 expect_same_alone --spacings 10:10:1 --tilts "$(seq -s , -4999 5000 | sed 's/[0-9][0-9]*/&e-3/g')"
 test "$(grep -c '^Tilt .*: met at 10 m$' searched)" = 10000
 grep -qx 'Chosen: spacing 10 m, tilt 0e-3' searched
