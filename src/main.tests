@@ -840,3 +840,30 @@ test "a short study is refused before the limits on size" with scenarios {
       .contains("road.length of at least 1000000 m,")
   })
 }
+
+test "without --spacings, a short study runs and says what it left out" with scenarios {
+  var street = half_example()
+  street.road = Road { ..street.road, carriageway_width: 11, length: 12 }
+  street.pole_spacing = 60.5
+  stdout = """
+    Luminaires in rows: 5, spaced 60.5 m
+    Grid: 10 points along the road, 1.200 m apart, by 9 across
+    Not studied: 0.25 m at each edge, which is in no lane
+    Not studied: 48.5 m of each pole spacing
+
+                           Result     Target
+    Average illuminance     13.26 lx   10.00 lx  met
+    Minimum illuminance      5.86 lx    3.00 lx  met
+    Overall uniformity       0.44       0.40     met
+    Lengthwise uniformity    0.34       0.30     met
+
+    Class High street: met
+
+    """
+  with_tool(() => {
+    expect run_on(street) == CommandResult { stdout }
+    expect run_on(street, "--tilts 5") == CommandResult {
+      stdout: "Tilt 5: met at 60.5 m\nChosen: spacing 60.5 m, tilt 5\n\n{stdout}",
+    }
+  })
+}

@@ -66,6 +66,11 @@ fn describe_grid(layout: Layout, grid: Grid) -> List<Text> {
     lines.push("Not studied: {strip} m at each edge, which is in no lane")
   }
 
+  if layout.pole_spacing is some(pole_spacing)
+      and Length.of(pole_spacing - layout.study_length()) is some(left_out) {
+    lines.push("Not studied: {metres(left_out)} m of each pole spacing")
+  }
+
   lines
 }
 

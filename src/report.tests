@@ -1,5 +1,6 @@
 import ./layout { LuxTarget }
-import ./samples { one_lamp }
+import ./road { Metres }
+import ./samples { one_lamp, street_in_rows }
 
 fn report_on(source: Str) -> Text {
   sample = Layout.parse(source)
@@ -60,6 +61,21 @@ test "a strip that's in no lane is pointed out" {
   expect not report_on(one_lamp).contains("Not studied")
   expect report_on(one_lamp.replace(`"carriageway_width": 3`, `"carriageway_width": 3.5`))
     .contains("\nNot studied: 0.25 m at each edge, which is in no lane\n")
+}
+
+test "what a study leaves out of each pole spacing is pointed out, to the millimetre" {
+  (length, left_out) = each(
+    (Metres(0.001), "47.999"),
+    (Metres(28), "20"),
+    (Metres(47.999), "0.001"),
+    (Metres(48), ""),
+    (Metres(48.001), ""),
+  )
+
+  var street = street_in_rows()
+  street.road.length = Length(length)
+  expect describe_grid(street, Grid.compute(street))[2..]
+    == if left_out == "" { [] } else { ["Not studied: {left_out} m of each pole spacing"] }
 }
 
 test "a class's name can't add lines to the report" {
