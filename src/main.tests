@@ -867,3 +867,16 @@ test "without --spacings, a short study runs and says what it left out" with sce
     }
   })
 }
+
+fn with_two_listed() -> Layout {
+  first = Luminaire { type_name: "street", x: 14.0, y: 5.25, height: 7 }
+  Layout { ..half_example(), luminaires: [first, Luminaire { ..first, x: 42.0 }] }
+}
+
+test "a search of spacings is refused if luminaires are listed and there's no length"
+    with scenarios {
+  with_tool(() => {
+    expect refusal(json.encode(with_two_listed()), "--spacings 30:200:1")
+      == "aiming: --spacings needs a road.length, since listed luminaires don't repeat\n"
+  })
+}
