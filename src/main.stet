@@ -201,6 +201,11 @@ fn run(options: Options) -> Bool {
     }
   }
 
+  // It only lets one spacing stand for the whole road if all of the light repeats with the poles.
+  claim before Grid.compute(design) {
+    if options.spacings is not none and design.road.length is none { design.listed().size == 0 }
+  }
+
   // There's no report without an image.
   claim before io.with_stdout(_) { save_image returned _ }
 
