@@ -593,7 +593,10 @@ test "a search agrees with its designs run alone" (
   has_length: Bool,
 ) with scenarios {
   var street = if has_length { street_in_rows() } else { one_span() }
-  street.luminaires = [Luminaire { type_name: "street", x: 10.0, y: -6.0, height: 9, tilt: 20.0 }]
+  if has_length {
+    street.luminaires = [Luminaire { type_name: "street", x: 10.0, y: -6.0, height: 9, tilt: 20.0 }]
+  }
+
   street.class.max_spacing = 5
   street.class.overall_uniformity = 0.2 + F64(uniformity) / 200.0
   street.class.lengthwise_uniformity = 0.0
@@ -878,5 +881,20 @@ test "a search of spacings is refused if luminaires are listed and there's no le
   with_tool(() => {
     expect refusal(json.encode(with_two_listed()), "--spacings 30:200:1")
       == "aiming: --spacings needs a road.length, since listed luminaires don't repeat\n"
+  })
+}
+
+test "one listed luminaire is enough, and is refused before the limits on size" with scenarios {
+  street = Layout { ..half_example(), luminaires: [with_two_listed().listed()[0]] }
+  options = each("48:48:1", "0.001:1000000:0.001", "30:60:1 --scale 9999")
+  with_tool(() => {
+    expect refusal(json.encode(street), "--spacings {options}").contains("don't repeat")
+  })
+}
+
+test "an empty list of luminaires counts as none" with scenarios {
+  with_tool(() => {
+    expect run_on(Layout { ..half_example(), luminaires: [] }, "-s 1 --spacings 30:200:1").stdout
+      .contains("\nChosen: spacing 48 m, tilt as given\n")
   })
 }

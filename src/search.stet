@@ -64,20 +64,22 @@ pub fn Search.of(layout: Layout, spacings: Spacings?, tilts: Tilts?) -> Search? 
 }
 
 // Why a layout's study can't show that a spacing suits the whole road.
-pub type UnfitStudy = | too_short(widest: Length)
+pub type UnfitStudy = too_short(widest: Length) | does_not_repeat
 
 pub UnfitStudy is Shown {
   fn text(self) -> Text {
     match self {
       :too_short(widest) =>
         "--spacings needs a road.length of at least {metres(widest)} m, its widest spacing"
+      :does_not_repeat => "--spacings needs a road.length, since listed luminaires don't repeat"
     }
   }
 }
 
 pub fn check_study(layout: Layout, spacings: Spacings) {
-  if layout.road.length is some(length) and length < spacings.widest() {
-    fail UnfitStudy.too_short(spacings.widest())
+  match layout.road.length {
+    some(length) => if length < spacings.widest() { fail UnfitStudy.too_short(spacings.widest()) }
+    none => if not layout.listed().is_empty() { fail UnfitStudy.does_not_repeat }
   }
 }
 
