@@ -797,6 +797,14 @@ test "a half table with planes missing is refused" with scenarios {
   })
 }
 
+test "a half table of one plane is refused" with scenarios {
+  source = with_table(one_span(), Pasted { ..pasted([150], [5]), mirrored: true })
+  with_tool(() => {
+    expect refusal(source, each("", "--spacings 30:200:1"))
+      .contains(`"types.street": a mirrored table needs more than one plane`)
+  })
+}
+
 test "if mirrored isn't true or false, the message has the type and the field" with scenarios {
   source = json.encode(Layout.parse(high_street_half))
   with_tool(() => {
