@@ -108,8 +108,7 @@ spec fn IntensityTable.encloses_in_half(self, from: Int, to: Int, c: F64) -> Boo
 
   (low, high) = (F64(@c_angles[from]), F64(@c_angles[to]))
   if from == to {
-    @c_angles.size == 1
-      or (from == 0 and c <= low and 2.0 * (low - 90.0) <= 45.0 + 1e-13)
+    (from == 0 and c <= low and 2.0 * (low - 90.0) <= 45.0 + 1e-13)
       or (to == @c_angles.size - 1 and high <= c and 2.0 * (270.0 - high) <= 45.0 + 1e-13)
   } else {
     to == from + 1 and low <= c <= high and high - low <= 45.0 + 1e-13

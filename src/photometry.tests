@@ -245,12 +245,11 @@ test "a mirrored table may have steps of exactly 45, across the mirror too, and 
 }
 
 test "a mirrored table is accepted exactly when it would be if it were copied out whole" {
-  // This is every choice of two or more planes at multiples of 22.5 degrees.
-  chosen = each(0..512)
+  // This is every choice of planes at multiples of 22.5 degrees.
+  chosen = each(1..512)
   planes = [0, 1, 2, 3, 4, 5, 6, 7, 8]
     .filter(step => (chosen >> step) & 1 == 1)
     .map(step => 90.0 + 22.5 * F64(step))
-  if planes.size < 2 { return }
 
   whole = planes + planes.map(c => (180.0 - c).floor_mod(360.0))
   is_whole = every c in 0..360 {
@@ -258,5 +257,9 @@ test "a mirrored table is accepted exactly when it would be if it were copied ou
   }
 
   reason = refusal("{planes}", "[0, 90]", "{planes.map(_ => [1, 2])}", mirrored: true)
-  if is_whole { expect reason == "" } else { expect reason.contains("steps of at most 45") }
+  if is_whole {
+    expect reason == ""
+  } else {
+    expect reason.contains(if planes.size == 1 { "more than one" } else { "steps of at most 45" })
+  }
 }
