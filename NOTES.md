@@ -1,12 +1,7 @@
 # Notes
 
 ## Open questions
-- **May a mirrored table start after C 112.5, or end before C 247.5?** The ticket says that its end
-  rows hold out to 90 and 270, however far that is. But a table that starts at 120 has nothing
-  between C 60 and C 120, and rule 8 forbids making up those 60 degrees. So it's refused, as it
-  would be if it were copied out whole, and so is one with a step of over 45 inside its list.
-- **Is a mirrored table with just one C angle meant to be the same all round?** It's taken so, at any
-  angle from 90 to 270, since that's what the ticket's words give and rule 8 allows one plane.
+None.
 
 ## Rules that must always hold
 1. I'm told that a target is met only if my layout meets it, and that the class is met only if all
@@ -18,7 +13,7 @@
 5. The map has exactly one square for each grid point, at the scale that I asked for.
 6. A point has the legend's colour for its illuminance, and more light never gets a lower band.
 7. The average that I'm judged by counts each lane in proportion to its width.
-8. No intensity is made up across more than 45 degrees of C, unless my table is one plane for all
+8. No intensity is made up across more than 45 degrees of C, unless my table is just `[0]` for all
    round. In a mirrored table, that counts the step from each end plane to its own reflection.
 9. No run works out a grid or draws a map that's over the limits, for any design that it tries.
 10. A design that's chosen, written into my layout and run alone, meets the class and gives the same

@@ -122,6 +122,7 @@ fn each_mistake() -> (Text, Text) {
     (good_table.replace(`"c_angles": [0],`, ""), `.c_angles, line 10": is needed`),
     (mirrored("true"), `, line 10": c_angles must rise, and lie from 90 to 270`),
     (mirrored("true").replace("[0],", "[90, 270],"), `, line 10": c_angles must go from 112.5`),
+    (mirrored("true").replace("[0],", "[150],"), `, line 10": a mirrored table needs more than`),
     (mirrored(`"true"`), `.mirrored, line 10": must be true or false`),
     (mirrored("1"), `.mirrored, line 10": must be true or false`),
     (mirrored("[true]"), `.mirrored, line 10": must be true or false`),

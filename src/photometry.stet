@@ -21,7 +21,9 @@ pub data IntensityTable {
     "c_angles must go right round in steps of at most 45, or be just [0] if all planes are alike",
     not mirrored or rises_within_half(c_angles),
     "c_angles must rise, and lie from 90 to 270, in a mirrored table",
-    not mirrored or c_angles.size == 1 or covers_half(c_angles),
+    not mirrored or c_angles.size > 1,
+    "a mirrored table needs more than one plane: if all are alike, give a whole table with just [0]",
+    not mirrored or covers_half(c_angles),
     "c_angles must go from 112.5 or less to 247.5 or more in steps of at most 45, in a mirrored table",
     rises_from_zero(gamma_angles), "gamma_angles must start at 0 and rise",
     gamma_angles[gamma_angles.size - 1] >= 90.0, "gamma_angles must reach 90",

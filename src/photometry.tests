@@ -174,12 +174,6 @@ test "a mirrored table's first and last rows hold across the mirror" {
   expect five_planes().intensity(each(250.0, 251.0, 270.0, 280.0, 290.0), 75.0) == 101.0
 }
 
-test "a mirrored table of one plane is the same all round" (c: CAngle) {
-  plane: CAngle = each(90.0, 133.3, 180.0, 270.0)
-  lamp = IntensityTable { ..five_planes(), c_angles: [plane], candela: [[90.0, 10.0, 0.0]] }
-  expect lamp.intensity(c, 15.0) == 70.0
-}
-
 type Offset = F64 where 0.0 <= it <= 22.5
 
 // Returns a half table whose end planes are this far from the mirror.
@@ -231,9 +225,10 @@ test "a mirrored table's angles must rise, and lie from 90 to 270" {
 }
 
 test "a mirrored table's rows and gamma angles are checked as a whole one's are" {
-  expect refusal("[180]", "[0, 85]", "[[1, 2]]", mirrored: true).contains("must reach 90")
-  expect refusal("[180]", "[0, 90]", "[]", mirrored: true).contains("one row for each C angle")
-  expect refusal("[180]", "[0, 90]", "[[1]]", mirrored: true).contains("one entry for each gamma")
+  half = "[110, 155, 200, 245, 270]"
+  expect refusal(half, "[0, 85]", "{[[1, 2]; 5]}", mirrored: true).contains("must reach 90")
+  expect refusal(half, "[0, 90]", "[]", mirrored: true).contains("one row for each C angle")
+  expect refusal(half, "[0, 90]", "{[[1]; 5]}", mirrored: true).contains("one entry for each gamma")
 }
 
 test "a mirrored table may have steps of exactly 45, across the mirror too, and no larger" {
