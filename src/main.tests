@@ -805,6 +805,22 @@ test "a half table of one plane is refused" with scenarios {
   })
 }
 
+test "a table with two intensities straight down is refused" with scenarios {
+  var mistyped = Pasted { ..street_half(), mirrored: true }
+  mistyped.candela[2][0] = 19000.0
+
+  square = eight_planes()
+  swapped = Pasted {
+    ..pasted([0, 40, 80, 120, 160, 200, 240, 280, 320], []),
+    candela: List.filled_by(9, cone => square.candela.map(row => row[cone])),
+  }
+
+  source = with_table(one_span(), each(mistyped, swapped))
+  with_tool(() => {
+    expect refusal(source).contains(`"types.street": the entries at gamma 0 may differ by at most`)
+  })
+}
+
 test "if mirrored isn't true or false, the message has the type and the field" with scenarios {
   source = json.encode(Layout.parse(high_street_half))
   with_tool(() => {
