@@ -258,3 +258,45 @@ test "a mirrored table is accepted exactly when it would be if it were copied ou
     expect reason.contains(if planes.size == 1 { "more than one" } else { "steps of at most 45" })
   }
 }
+
+type Entry = Decimal(3)
+type Thousandths = Int where 1 <= it <= 100_000_000_000
+
+// The entries are exact here, as they are for the user. As floats, 0.4 - 0.3 is a little over 0.1.
+test "entries at gamma 0 may differ by a tenth of the largest anywhere, and no more" (
+  tenth: Thousandths,
+  start: Thousandths,
+  mirrored: Bool,
+  places: [u8; 3],
+) {
+  planes: List<Int> = if mirrored {
+    [90, 135, 180, 225, 270]
+  } else {
+    [0, 45, 90, 135, 180, 225, 270, 315]
+  }
+
+  [dimmest, step, peak] = places.map(place => Int(place)) else panic("there are three")
+  (low, excess) = (start % (9 * tenth), each(0, 1))
+
+  // The other rows are halfway between the two, and the largest entry may be one that points up.
+  var rows = List.filled(planes.size, [Entry.units(low + tenth / 2), Entry(0), Entry(0)])
+  rows[dimmest % planes.size][0] = Entry.units(low)
+  rows[(dimmest + 1 + step % (planes.size - 1)) % planes.size][0] =
+    Entry.units(low + tenth + excess)
+  rows[peak % planes.size][each(1, 2)] = Entry.units(10 * tenth)
+
+  reason = refusal("{planes}", "[0, 90, 180]", "{rows}", mirrored)
+  if excess == 0 { expect reason == "" } else { expect reason.contains("entries at gamma 0") }
+}
+
+test "no table that's accepted has much more light straight down at one C than at another" (
+  entries: [[Candela; 2]; 8],
+  c: CAngle,
+  other: CAngle,
+) {
+  planes = List.filled_by(8, plane => 45 * plane)
+  text = "\{\"c_angles\": {planes}, \"gamma_angles\": [0, 90], \"candela\": {entries}}"
+  lamp = json.decode<IntensityTable>(text) catch _ { return }
+  difference = lamp.intensity(c, 0.0) - lamp.intensity(other, 0.0)
+  expect entries.any(row => row.any(entry => difference <= 0.100_000_000_000_01 * entry))
+}
