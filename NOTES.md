@@ -41,6 +41,8 @@ None.
   all round.
 - A step in C that's over 45 degrees by 1e-13 or less counts as exactly 45, so that rounding can't
   refuse one such as 19.4 to 64.4.
+- Entries at gamma 0 whose difference is over a tenth of the largest entry by 1e-15 of it or less
+  count as exactly a tenth apart, so that rounding can't refuse 0.3 and 0.4 beside a largest of 1.
 - A direction less than a billionth of a degree below a luminaire's horizontal counts as at it.
 - Where there's no light at all, on the road or along a lane's centre line, uniformity is 0.
 - A figure is compared with its target unrounded. It's printed rounded down, to two places or to as

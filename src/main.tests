@@ -922,3 +922,32 @@ test "an empty list of luminaires counts as none" with scenarios {
       .contains("\nChosen: spacing 48 m, tilt as given\n")
   })
 }
+
+// The entries at gamma 0 run from 1900 to 2346, and the largest is 4460.
+test "a layout that's just within each rule for searches and tables is searched" with scenarios {
+  var street = with_two_listed()
+  street.road.length = 50
+  street.pole_spacing = 80
+  var intensities = Pasted { ..street_half(), mirrored: true }
+  intensities.candela[2][0] = 2346.0
+  stdout = """
+    Tilt as given: met at 30 to 50 m
+    Chosen: spacing 50 m, tilt as given
+
+    Luminaires in rows: 7, spaced 50 m
+    Grid: 34 points along the road, 1.471 m apart, by 9 across
+
+                           Result     Target
+    Average illuminance     29.90 lx   10.00 lx  met
+    Minimum illuminance     12.23 lx    3.00 lx  met
+    Overall uniformity       0.40       0.40     met
+    Lengthwise uniformity    0.37       0.30     met
+
+    Class High street: met
+
+    """
+  with_tool(() => {
+    write_file("street.json", with_table(street, intensities))
+    expect run_command("street.json -o out.ppm -s 1 --spacings 30:54:5") == CommandResult { stdout }
+  })
+}

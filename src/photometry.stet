@@ -31,7 +31,9 @@ pub data IntensityTable {
     every row in candela { row.size == gamma_angles.size },
     "each row of candela needs one entry for each gamma angle",
     c_angles[c_angles.size - 1] < 360.0 or candela[candela.size - 1] == candela[0],
-    "the C 360 row of candela must equal the C 0 row, since they're one plane"
+    "the C 360 row of candela must equal the C 0 row, since they're one plane",
+    agrees_straight_down(candela),
+    "the entries at gamma 0 may differ by at most a tenth of the table's largest entry"
 
 pub IntensityTable is Json
 
@@ -64,6 +66,17 @@ fn covers_half(angles: [F64]) -> Bool {
     and 2.0 * (angles[0] - 90.0) <= max_c_step
     and 2.0 * (270.0 - angles[angles.size - 1]) <= max_c_step
     and has_small_steps(angles)
+}
+
+// Entries at gamma 0 may differ by this share of the largest entry. The allowance covers rounding
+// and no more: as floats, 0.4 - 0.3 is a little over 0.1.
+const max_spread_straight_down = 0.1 + 1e-15
+
+fn agrees_straight_down(candela: [List<Candela>]) -> Bool {
+  down = candela.filter_map(row => row.first())
+  (some(lowest), some(highest)) = (down.min(), down.max()) else return false
+  largest = candela.filter_map(row => row.max()).max() else return false
+  highest - lowest <= max_spread_straight_down * largest
 }
 
 // The two neighbouring entries on either side of an angle, and how far it is from one to the other.

@@ -41,7 +41,7 @@ test "a table may have its own plane at 360 degrees" {
   lamp = IntensityTable {
     c_angles: [0.0, 45.0, 90.0, 135.0, 180.0, 225.0, 270.0, 315.0, 360.0],
     gamma_angles: [0.0, 90.0],
-    candela: [10.0, 70.0, 70.0, 70.0, 70.0, 70.0, 70.0, 30.0, 10.0].map(level => [level, level]),
+    candela: [10.0, 130.0, 130.0, 130.0, 130.0, 130.0, 130.0, 50.0, 10.0].map(top => [10.0, top]),
   }
 
   expect lamp.intensity(337.5, 45.0) == 20.0
@@ -176,12 +176,13 @@ test "a mirrored table's first and last rows hold across the mirror" {
 
 type Offset = F64 where 0.0 <= it <= 22.5
 
-// Returns a half table whose end planes are this far from the mirror.
+// Returns a half table whose end planes are this far from the mirror. Its entries at gamma 0 are
+// kept within the tenth that's allowed.
 fn half_table(start: Offset, end: Offset, entries: [[Candela; 3]; 6]) -> IntensityTable {
   IntensityTable {
     c_angles: [90.0 + start, 130.1, 163.7, 199.9, 233.3, 270.0 - end],
     gamma_angles: [0.0, 33.3, 90.0],
-    candela: entries.map(row => [row[0], row[1], row[2]]),
+    candela: entries.map(row => [min(row[0], row[1] / 10.0), row[1], row[2]]),
     mirrored: true,
   }
 }
@@ -193,7 +194,9 @@ test "a mirrored table's own angles give its own entries" (
 ) {
   lamp = half_table(start, end, entries)
   for plane, c in lamp.c_angles {
-    for cone, gamma in lamp.gamma_angles { expect lamp.intensity(c, gamma) == entries[plane][cone] }
+    for cone, gamma in lamp.gamma_angles {
+      expect lamp.intensity(c, gamma) == lamp.candela[plane][cone]
+    }
   }
 }
 
