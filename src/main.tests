@@ -951,3 +951,57 @@ test "a layout that's just within each rule for searches and tables is searched"
     expect run_command("street.json -o out.ppm -s 1 --spacings 30:54:5") == CommandResult { stdout }
   })
 }
+
+// The darkest point is 12 m from the luminaire, and has 0.6 * 1800 * 8 / 12^3 = 5 lx exactly.
+const exact_tie = """
+  \{
+    "road": \{"carriageway_width": 3, "lane_widths": [3], "length": 10},
+    "class": \{
+      "name": "Check", "max_spacing": 1, "average": 0, "minimum": 5,
+      "overall_uniformity": 0, "lengthwise_uniformity": 0
+    },
+    "maintenance_factor": 0.6,
+    "luminaires": [\{"type": "even", "x": 1.5, "y": -1.5, "height": 8}],
+    "types": \{"even": \{"c_angles": [0], "gamma_angles": [0, 90], "candela": [[1800, 1800]]}}
+  }
+  """
+
+test "a figure that's exactly on its target meets it, and one that's just short doesn't"
+    with scenarios {
+  (target, line, verdict) = each(
+    ("5", "Minimum illuminance      5.00 lx    5.00 lx", "met"),
+    ("5.0000001", "Minimum illuminance   5.0000000 lx 5.0000001 lx", "NOT MET"),
+    ("5.000000006", "Minimum illuminance   5.000000000 lx 5.000000006 lx", "NOT MET"),
+  )
+
+  stdout = """
+    Grid: 10 points along the road, 1.000 m apart, by 3 across
+
+                           Result     Target
+    Average illuminance     10.34 lx    0.00 lx  met
+    {line}  {verdict}
+    Overall uniformity       0.48       0.00     met
+    Lengthwise uniformity    0.38       0.00     met
+
+    Class Check: {verdict}
+
+    """
+  with_tool(() => {
+    write_file("tie.json", exact_tie.replace(`"minimum": 5`, "\"minimum\": {target}"))
+    expect run_command("tie.json -o out.ppm -s 1")
+      == CommandResult { exit_code: if verdict == "met" { 0 } else { 1 }, stdout }
+  })
+}
+
+test "light that's exactly on a step is drawn in the band from that step" with scenarios {
+  // The fifth point of the middle row has 0.6 * 1500 / 6^2 = 25 lx.
+  source = exact_tie
+    .replace(`"x": 1.5, "y": -1.5, "height": 8`, `"x": 4.5, "y": 1.5, "height": 6`)
+    .replace("1800", "1500")
+  with_tool(() => {
+    write_file("tie.json", source)
+    expect run_command("tie.json -o out.ppm -s 1").exit_code == 0
+    image = read_image("out.ppm")
+    expect image.swatches(35).find(image.pixel(20, 17)) == legend_steps.find(25.0)
+  })
+}
