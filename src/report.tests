@@ -1,5 +1,7 @@
+import ./assessment { Measure }
 import ./layout { LuxTarget }
-import ./road { Metres }
+import ./luminaire { Lux }
+import ./road { Lanes, Metres }
 import ./samples { one_lamp, street_in_rows }
 
 fn report_on(source: Str) -> Text {
@@ -28,6 +30,29 @@ test "the printed numbers never contradict the verdict" (target: LuxTarget, othe
     expect (shown_value >= shown_target) == (value >= target)
     expect line.ends_with("NOT MET") == (value < target)
   }
+}
+
+type Hundredths = Int where 1 <= it <= 100
+
+// Each row has a point on either side of the average, so every figure is known exactly.
+test "a figure that's exactly a printed number reaches it, whatever its target" (
+  lane_widths: Lanes,
+  average: u16,
+  ratio: Hundredths,
+) {
+  tenths = Int(average) + 1
+  row = [ratio, 200 - ratio].map(share => Lux(F64.from_decimal(tenths * share, -3)))
+  figures = Figures.of(Grid { lane_widths, rows: List.filled(3 * lane_widths.size, row) })
+  (measure, value, exact) = each(
+    (Measure.average, figures.average, F64.from_decimal(tenths, -1)),
+    (Measure.overall_uniformity, figures.overall_uniformity, F64.from_decimal(ratio, -2)),
+  )
+
+  target = each(exact, 0.0, 1e-9, 1e-20, exact / (1.0 - 1e-9))
+  line = comparison_line(Comparison { measure, value, target })
+  [shown, _] = line.words().filter_map(word => word.to_float()) else panic("a line has two numbers")
+  expect exact <= shown < exact * (1.0 + 1e-9)
+  expect line.ends_with("NOT MET") == (target > exact)
 }
 
 test "each line has its own figure and verdict, and the class needs all four" {
