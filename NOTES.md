@@ -4,8 +4,8 @@
 None.
 
 ## Rules that must always hold
-1. I'm told that a target is met only if my layout meets it, and that the class is met only if all
-   four are.
+1. I'm never told that a target is met when I'm short of it by one part in a billion or more, and
+   I'm told that the class is met only if all four are.
 2. Every lane has three points across it. Along the road there are the fewest points that keep the
    spacing within the class's limit, and never fewer than ten.
 3. A luminaire adds nothing at or above its own horizontal, and no illuminance is negative.
@@ -23,6 +23,7 @@ None.
 13. A mirrored table gives the same intensity at C as at 180 minus C, but for rounding.
 14. At the angles that I gave, the intensities are exactly my own.
 15. A search by `--spacings` never chooses a spacing that's longer than the road it studied.
+16. A printed figure and its printed target always agree with the verdict beside them.
 
 ## Other rules
 - The layout gives its class's four targets and spacing limit. No class is built in.
@@ -45,12 +46,13 @@ None.
   count as exactly a tenth apart, so that rounding can't refuse 0.3 and 0.4 beside a largest of 1.
 - A direction less than a billionth of a degree below a luminaire's horizontal counts as at it.
 - Where there's no light at all, on the road or along a lane's centre line, uniformity is 0.
-- A figure is compared with its target unrounded. It's printed rounded down, to two places or to as
-  many as its target has, so that a miss never looks like a pass.
+- A figure is printed rounded down, to two places or to as many as its target has. It's first raised
+  to the roundest number within the allowance for rounding, and to its target if that's met. So past
+  its ninth digit it may end in zeros, or in its target's digits.
 - The image is saved whole or not at all, even when the class is missed, and never over the layout
   or the file that the report is redirected to. If it can't be saved, no report is printed.
 - With a legend, the map starts 16 pixels from the image's top and left. The legend is the same size
-  at every scale. A point exactly on one of its steps is in the band above.
+  at every scale.
 - The legend and the margin don't count towards the limit on pixels, however long the map is.
 - A row's luminaires may stand beyond the 1,000 km that a listed luminaire's `x` is held to. A
   staggered one may stand on a half millimetre, and isn't rounded.

@@ -1,4 +1,5 @@
 // The four figures that a grid is judged by, and whether they meet a class's targets.
+import ./allowance { is_within_a_billionth, reaches }
 import ./grid { Grid }
 import ./layout { LightingClass }
 import ./road { rows_per_lane, total_millimetres }
@@ -103,7 +104,7 @@ fn greatest(values: [F64]) -> F64 { values.max() else panic("a grid is never emp
 // One figure beside its target.
 pub data Comparison { measure: Measure, value: F64, target: F64 }
 
-pub fn Comparison.is_met(self) -> Bool { @value >= @target }
+pub fn Comparison.is_met(self) -> Bool { reaches(@value, @target) }
 
 pub fn Figures.compare(self, class: LightingClass) -> List<Comparison> {
   Measure.all.map(measure => {
@@ -120,21 +121,23 @@ pub fn Figures.compare(self, class: LightingClass) -> List<Comparison> {
 
 pub fn Figures.meets(self, class: LightingClass) -> Bool {
   claim result
-    == (@average >= class.average
-      and @minimum >= class.minimum
-      and @overall_uniformity >= class.overall_uniformity
-      and @lengthwise_uniformity >= class.lengthwise_uniformity)
+    == (reaches(@average, class.average)
+      and reaches(@minimum, class.minimum)
+      and reaches(@overall_uniformity, class.overall_uniformity)
+      and reaches(@lengthwise_uniformity, class.lengthwise_uniformity))
 
   @compare(class).all(comparison => comparison.is_met())
 }
 
-// A road never passes with a point that's darker than its class allows.
+// A road never passes with a point that's darker than its class allows, by one part in a billion.
 pub proof fn no_dark_spot_passes(grid: Grid, class: LightingClass) {
   claim if Figures.of(grid).meets(class) {
     every row in grid.rows {
-      every lux in row { lux >= class.minimum }
+      every lux in row { is_within_a_billionth(lux, class.minimum) }
     }
   }
+
+  allowance.more_light_is_no_further_short(Figures.of(grid).minimum, class.minimum)
 }
 
 // Nor does it pass with an unlit point on any lane's centre line, if its class asks for even light.

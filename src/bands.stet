@@ -1,5 +1,6 @@
 // The steps of the legend, and the colour of each band of illuminance.
 import shading { Rgb, srgb }
+import ./allowance { reaches }
 import ./luminaire { Lux }
 
 // The illuminance at which each band starts. These are the same for every road, so that two images
@@ -11,10 +12,10 @@ pub const steps: [F64] = [
 pub type Band = Int where 0 <= it < steps.size
 
 pub fn band_of(lux: Lux) -> Band {
-  claim steps[result] <= lux
-  claim result == steps.size - 1 or lux < steps[result + 1]
+  claim reaches(lux, steps[result])
+  claim result == steps.size - 1 or not reaches(lux, steps[result + 1])
 
-  steps.partition_point(step => step <= lux) - 1
+  steps.partition_point(step => reaches(lux, step)) - 1
 }
 
 pub proof fn more_light_never_gets_a_lower_band(dimmer: Lux, brighter: Lux) {

@@ -1,7 +1,8 @@
-test "a band starts exactly at its step" {
+test "a band starts at its step, but for the allowance for rounding" {
   band = each(1..steps.size)
   expect band_of(steps[band]) == band
-  expect band_of(steps[band].nextafter(0.0)) == band - 1
+  expect band_of(steps[band].nextafter(0.0)) == band
+  expect band_of(steps[band] * (1.0 - 1e-9)) == band - 1
 }
 
 test "the first and last bands take the extremes" {

@@ -1,5 +1,6 @@
 // The report's text.
 import printf
+import ./allowance { reaches, roundest_reached }
 import ./assessment { Comparison, Figures }
 import ./grid { Grid }
 import ./layout { Layout }
@@ -27,17 +28,25 @@ fn lines_of(layout: Layout, grid: Grid, figures: Figures) -> List<Text> {
   // The table has a line for each measure, with the verdict on that figure and its own target.
   spec class = layout.class
   claim result.size >= 6
-  claim judges(result[result.size - 6], "Average illuminance", figures.average >= class.average)
-  claim judges(result[result.size - 5], "Minimum illuminance", figures.minimum >= class.minimum)
+  claim judges(
+    result[result.size - 6],
+    "Average illuminance",
+    reaches(figures.average, class.average),
+  )
+  claim judges(
+    result[result.size - 5],
+    "Minimum illuminance",
+    reaches(figures.minimum, class.minimum),
+  )
   claim judges(
     result[result.size - 4],
     "Overall uniformity",
-    figures.overall_uniformity >= class.overall_uniformity,
+    reaches(figures.overall_uniformity, class.overall_uniformity),
   )
   claim judges(
     result[result.size - 3],
     "Lengthwise uniformity",
-    figures.lengthwise_uniformity >= class.lengthwise_uniformity,
+    reaches(figures.lengthwise_uniformity, class.lengthwise_uniformity),
   )
   claim result[result.size - 1].ends_with(if figures.meets(class) { ": met" } else { ": NOT MET" })
 
@@ -116,18 +125,27 @@ fn ranges(rising: [Length], step: Length) -> Text {
 fn tilt_name(tilt: TypedTilt?) -> Text { tilt?.text else "as given" }
 
 fn comparison_line(comparison: Comparison) -> Text {
-  claim judges(result, comparison.measure.label, comparison.value >= comparison.target)
+  claim judges(result, comparison.measure.label, reaches(comparison.value, comparison.target))
 
-  // With every digit of the target shown, and the value rounded down to as many places, the two
-  // printed numbers always compare as the exact ones do.
+  // With every digit of the target shown, and the figure rounded down to as many places, the two
+  // printed numbers always compare as the uncut ones do.
   places = max(2, split_at_point(comparison.target).1.size)
   unit = if comparison.measure.is_ratio { "   " } else { " lx" }
   table_line(
     comparison.measure.label,
-    rounded_down(comparison.value, places) + unit,
+    rounded_down(figure_to_print(comparison), places) + unit,
     rounded_down(comparison.target, places) + unit,
     verdict(comparison.is_met()),
   )
+}
+
+// Returns the figure with the allowance for rounding, before it's cut to its places.
+fn figure_to_print(comparison: Comparison) -> F64 {
+  claim (result >= comparison.target) == comparison.is_met()
+  claim reaches(comparison.value, result)
+
+  figure = roundest_reached(comparison.value)
+  if comparison.is_met() { max(figure, comparison.target) } else { figure }
 }
 
 fn table_line(label: Str, value: Str, target: Str, outcome: Str) -> Text {

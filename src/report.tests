@@ -23,12 +23,19 @@ test "a target keeps all of its digits" {
 }
 
 test "the printed numbers never contradict the verdict" (target: LuxTarget, other: LuxTarget) {
-  for value in [F64(target), target.nextafter(0.0), target.nextafter(1e300), F64(other)] {
+  // The verdict changes near the second of these.
+  around = each(F64(target), target * (1.0 - 5e-10), target * (1.0 - 1e-9))
+  for value in [around, around.nextafter(0.0), around.nextafter(1e300), F64(other)] {
     line = comparison_line(Comparison { measure: :minimum, value, target })
     [shown_value, shown_target] =
       line.words().filter_map(word => word.to_float()) else panic("a line has two numbers")
-    expect (shown_value >= shown_target) == (value >= target)
-    expect line.ends_with("NOT MET") == (value < target)
+    is_met = not line.ends_with("NOT MET")
+    expect shown_target == target and (shown_value >= shown_target) == is_met
+    if value >= target {
+      expect is_met
+    } else if (target - value) / target >= 1e-9 {
+      expect not is_met
+    }
   }
 }
 
