@@ -83,6 +83,16 @@ pub fn check_study(layout: Layout, spacings: Spacings) {
   }
 }
 
+// A study that covers every spacing to be tried is never refused.
+pub proof fn a_fit_study_is_accepted(layout: Layout, spacings: Spacings) {
+  require match layout.road.length {
+    some(length) => every spacing in spacings.list() { spacing <= length }
+    none => layout.listed().size == 0
+  }
+
+  claim check_study(layout, spacings) returns _
+}
+
 pub fn Search.design_count(self) -> Int { @spacings.count() * @tilts.size }
 
 pub fn Search.designs(self) -> List<Design> {
