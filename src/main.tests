@@ -1067,3 +1067,14 @@ test "light that's built to be on a step is in its band, unless it's a billionth
   expect HeatMap { grid: points, scale: 1 }.pixel(0, 1)
     == bands.colour_of(if shortfall == 0.0 { band } else { band - 1 })
 }
+
+test "an option that's given twice takes its last value" with scenarios {
+  last = "--scale 1 --spacings 40:50:5 --tilts 10"
+  with_tool(() => {
+    expected = run_on(half_example(), last)
+    expect expected.exit_code == 0
+    twice = "--scale 2 --spacings 30:35:5 --tilts 5 {last} --out last.ppm"
+    expect run_on(half_example(), twice) == expected
+    expect read_image("last.ppm") == read_image("out.ppm")
+  })
+}
