@@ -190,6 +190,10 @@ pub proof fn other_half_is_reflected(lamp: IntensityTable, c: CAngle, gamma: Dow
 
   claim if c < 90.0 { lamp.intensity(c, gamma) == lamp.intensity(180.0 - c, gamma) }
   claim if c > 270.0 { lamp.intensity(c, gamma) == lamp.intensity(540.0 - c, gamma) }
+
+  // Both directions are looked up at the same angle.
+  prove if c < 90.0 { identical(lamp.within_half(c), lamp.within_half(180.0 - c)) }
+  prove if c > 270.0 { identical(lamp.within_half(c), lamp.within_half(540.0 - c)) }
 }
 
 // Returns the angle, from a mirrored table's first to its last, that has the same light as c. The
