@@ -3,7 +3,7 @@ import ./luminaire { Luminaire }
 import ./photometry { IntensityTable }
 import ./pole_row { PoleRow }
 import ./road { Road }
-import ./samples { one_lamp, street_in_rows }
+import ./samples { high_street_rows, one_lamp }
 
 test "the point under a lamp gets its intensity over the height squared, less maintenance" {
   grid = Grid.compute(Layout.parse(one_lamp))
@@ -108,7 +108,7 @@ test "rows give the same light as their luminaires listed one by one" (
 ) {
   if poles.is_empty() { return }
 
-  var in_rows = street_in_rows()
+  var in_rows = Layout.parse(high_street_rows)
   in_rows.road = Road { carriageway_width: 6, lane_widths: [6], length: 15 }
   in_rows.luminaires = [Luminaire { type_name: "street", x: 3.0, y: 1.0, height: 6 }]
   in_rows.pole_spacing = road.Metres(spacing)

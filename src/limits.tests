@@ -1,6 +1,6 @@
 import ./pole_row { PoleRow }
 import ./road { Metres, Road }
-import ./samples { one_lamp, search_of, street_in_rows }
+import ./samples { high_street_rows, one_lamp, search_of }
 
 // Returns a layout with points a millimetre apart.
 fn layout_of(lanes: Int, columns: Int) -> Layout {
@@ -63,8 +63,7 @@ fn check_street(
   scale: Size = 1,
   max_spacing: road.Length = 1.5,
 ) -> Scale {
-  var street = street_in_rows()
-  street.road.length = none
+  var street = Layout.parse(high_street_rows)
   street.class.max_spacing = max_spacing
   check_search(street, search_of(spacings, tilts), AskedScale { pixels: scale })
 }
@@ -83,7 +82,8 @@ test "a search is refused for its largest count, and not its first that's too la
 }
 
 test "the layout's own spacing isn't checked unless it's tried" {
-  crowded = Layout { ..street_in_rows(), pole_spacing: 0.001 }
+  var crowded = Layout { ..Layout.parse(high_street_rows), pole_spacing: 0.001 }
+  crowded.road.length = 72
   expect check_search(crowded, search_of("30:40:5", ""), AskedScale { pixels: 32 }) == 32
 }
 

@@ -9,7 +9,7 @@ import ./luminaire { Luminaire }
 import ./photometry { IntensityTable }
 import ./pole_row { PoleRow }
 import ./road { Metres, Road }
-import ./samples { high_street, legend_steps, one_lamp, street_in_rows }
+import ./samples { high_street, high_street_half, high_street_rows, legend_steps, one_lamp }
 
 fn with_tool(scene: fn()) {
   scenarios.run(main, autostart: false, files: [("lane.json", one_lamp)], scene)
@@ -36,7 +36,6 @@ test "a layout that meets its class exits with 0" with scenarios {
 }
 
 const readme: [u8] = embed "../README.md"
-const high_street_rows: [u8] = embed "../examples/high-street-rows.json"
 
 test "README.md's examples print the reports that are shown there" with scenarios {
   example = each(0, 1)
@@ -395,6 +394,8 @@ fn run_on(street: Layout, options: Str = "") -> CommandResult {
 }
 
 test "rows light the road, and the report counts their luminaires" with scenarios {
+  var street = Layout.parse(high_street_rows)
+  street.road.length = 72
   stdout = """
     Luminaires in rows: 8, spaced 48 m
     Grid: 48 points along the road, 1.500 m apart, by 9 across
@@ -408,13 +409,12 @@ test "rows light the road, and the report counts their luminaires" with scenario
     Class High street: met
 
     """
-  with_tool(() => { expect run_on(street_in_rows()) == CommandResult { stdout } })
+  with_tool(() => { expect run_on(street) == CommandResult { stdout } })
 }
 
 test "with no length, one spacing is studied, and listed luminaires add their light"
     with scenarios {
-  var street = street_in_rows()
-  street.road.length = none
+  var street = Layout.parse(high_street_rows)
   street.pole_spacing = 35
   street.pole_rows = [street.rows()[0], PoleRow { ..street.rows()[1], height: 5.25, tilt: 10.0 }]
   street.luminaires = [Luminaire { type_name: "street", x: 20.0, y: -1.0, height: 6 }]
@@ -437,20 +437,17 @@ test "with no length, one spacing is studied, and listed luminaires add their li
 }
 
 test "rows with too many luminaires are refused with their number" with scenarios {
+  var street = Layout.parse(high_street_rows)
+  street.road.length = 72
+  street.pole_spacing = 0.001
   with_tool(() => {
-    expect refusal(json.encode(Layout { ..street_in_rows(), pole_spacing: 0.001 }))
+    expect refusal(json.encode(street))
       == "aiming: the rows would have 424001 luminaires, and the limit is 100000\n"
   })
 }
 
-fn one_span() -> Layout {
-  var street = street_in_rows()
-  street.road.length = none
-  street
-}
-
 test "a search shows the gaps, and chooses the widest spacing" with scenarios {
-  var street = one_span()
+  var street = Layout.parse(high_street_rows)
   street.class.overall_uniformity = 0.475
   street.class.lengthwise_uniformity = 0.0
   stdout = """
@@ -476,7 +473,8 @@ test "a search shows the gaps, and chooses the widest spacing" with scenarios {
 }
 
 test "without --tilts, each row keeps its own" with scenarios {
-  var street = street_in_rows()
+  var street = Layout.parse(high_street_rows)
+  street.road.length = 72
   street.pole_rows = [street.rows()[0], PoleRow { ..street.rows()[1], tilt: 15.0 }]
   stdout = """
     Tilt as given: met at 47.7 to 49.5 m
@@ -500,7 +498,7 @@ test "without --tilts, each row keeps its own" with scenarios {
 }
 
 test "without --spacings, the layout's is tried, and a tie goes to the lower tilt" with scenarios {
-  var street = one_span()
+  var street = Layout.parse(high_street_rows)
   street.class.lengthwise_uniformity = 0.28
   street.pole_spacing = 42
   street.luminaires = [Luminaire { type_name: "street", x: 10.0, y: -6.0, height: 9, tilt: 20.0 }]
@@ -529,7 +527,7 @@ test "without --spacings, the layout's is tried, and a tie goes to the lower til
 }
 
 test "if nothing passes, the narrowest spacing is shown" with scenarios {
-  var street = one_span()
+  var street = Layout.parse(high_street_rows)
   street.class.average = 25.0
   stdout = """
     Tilt 10: not met
@@ -557,9 +555,9 @@ test "if nothing passes, the narrowest spacing is shown" with scenarios {
 
 test "a search that's too large is refused" with scenarios {
   with_tool(() => {
-    expect refusal(json.encode(one_span()), "--spacings 20:70:0.01 --tilts 0,5")
+    expect refusal(json.encode(Layout.parse(high_street_rows)), "--spacings 20:70:0.01 --tilts 0,5")
       == "aiming: the search would have 10002 designs, and the limit is 10000\n"
-    expect refusal(json.encode(one_span()), "--spacings 30:90:30 --scale 700")
+    expect refusal(json.encode(Layout.parse(high_street_rows)), "--spacings 30:90:30 --scale 700")
       == "aiming: the map would have over 250000000 pixels: the largest --scale that fits is 680\n"
   })
 }
@@ -570,13 +568,14 @@ test "a search is refused without rows, or with a wrong option, which is named" 
   with_tool(() => {
     expect refusal(one_lamp, "{option} {right}")
       == "aiming: {option} needs a layout with pole_rows\n"
-    expect refusal(json.encode(one_span()), "{option} {wrong}").contains("{option} has to be ")
+    expect refusal(json.encode(Layout.parse(high_street_rows)), "{option} {wrong}")
+      .contains("{option} has to be ")
   })
 }
 
 test "a search prints nothing if its image isn't saved" with scenarios {
   with_tool(() => {
-    write_file("layout.json", json.encode(one_span()))
+    write_file("layout.json", json.encode(Layout.parse(high_street_rows)))
     (out, exit_code) = each(("layout.json", 2), ("no/out.ppm", 3))
     outcome = run_command("layout.json -o {out} --tilts 0,5")
     expect (Int(outcome.exit_code), outcome.stdout) == (exit_code, "")
@@ -592,8 +591,9 @@ test "a search agrees with its designs run alone" (
   uniformity: Tenths,
   has_length: Bool,
 ) with scenarios {
-  var street = if has_length { street_in_rows() } else { one_span() }
+  var street = Layout.parse(high_street_rows)
   if has_length {
+    street.road.length = 72
     street.luminaires = [Luminaire { type_name: "street", x: 10.0, y: -6.0, height: 9, tilt: 20.0 }]
   }
 
@@ -636,8 +636,6 @@ fn rewritten(street: Layout, spacing: road.Length, tilt: luminaire.Tilt) -> Layo
   }
 }
 
-const high_street_half: [u8] = embed "../examples/high-street-half.json"
-
 fn street_half() -> Pasted {
   pasted([90, 120, 150, 180, 210, 240, 270], [3, 4, 5, 6, 7, 8, 9])
 }
@@ -648,7 +646,11 @@ fn expect_half_and_whole(options: Str, stdout: Str) {
   expect run_command("half.json -o half.ppm -s 2 {options}") == CommandResult { stdout }
 
   whole = pasted(List.filled_by(12, plane => 30 * plane), [6, 5, 4, 3, 4, 5, 6, 7, 8, 9, 8, 7])
-  write_file("whole.json", with_table(one_span(), Pasted { ..whole, mirrored: false }))
+  write_file("whole.json", with_table(Layout.parse(high_street_rows), Pasted {
+    ..whole,
+    mirrored: false,
+  }))
+
   expect run_command("whole.json -o whole.ppm -s 2 {options}") == CommandResult { stdout }
   expect read_image("half.ppm") == read_image("whole.ppm")
 }
@@ -798,7 +800,8 @@ test "a half table with planes missing is refused" with scenarios {
 }
 
 test "a half table of one plane is refused" with scenarios {
-  source = with_table(one_span(), Pasted { ..pasted([150], [5]), mirrored: true })
+  source =
+    with_table(Layout.parse(high_street_rows), Pasted { ..pasted([150], [5]), mirrored: true })
   with_tool(() => {
     expect refusal(source, each("", "--spacings 30:200:1"))
       .contains(`"types.street": a mirrored table needs more than one plane`)
@@ -815,7 +818,7 @@ test "a table with two intensities straight down is refused" with scenarios {
     candela: List.filled_by(9, cone => square.candela.map(row => row[cone])),
   }
 
-  source = with_table(one_span(), each(mistyped, swapped))
+  source = with_table(Layout.parse(high_street_rows), each(mistyped, swapped))
   with_tool(() => {
     expect refusal(source).contains(`"types.street": the entries at gamma 0 may differ by at most`)
   })
@@ -836,10 +839,8 @@ test "README.md's half table is accepted, and is mirrored" {
   expect lantern.intensity(45.0, 65.0) == 3310.0
 }
 
-fn half_example() -> Layout { Layout.parse(high_street_half) }
-
 test "a search is refused if the study is shorter than its widest spacing" with scenarios {
-  var street = half_example()
+  var street = Layout.parse(high_street_half)
   street.road.length = 12
   with_tool(() => {
     expect refusal(json.encode(street), "--spacings 30:200:1")
@@ -849,7 +850,7 @@ test "a search is refused if the study is shorter than its widest spacing" with 
 
 test "a study has to cover the widest spacing that's tried, and not TO or the layout's own"
     with scenarios {
-  var street = half_example()
+  var street = Layout.parse(high_street_half)
   street.pole_spacing = 80
   street.road.length = 50.5
   with_tool(() => {
@@ -861,15 +862,17 @@ test "a study has to cover the widest spacing that's tried, and not TO or the la
 }
 
 test "a short study is refused before the limits on size" with scenarios {
+  var street = Layout.parse(high_street_rows)
+  street.road.length = 72
   options = each("0.001:1000000:0.001", "1000000:1000000:1 --scale 9999")
   with_tool(() => {
-    expect refusal(json.encode(street_in_rows()), "--spacings {options}")
+    expect refusal(json.encode(street), "--spacings {options}")
       .contains("road.length of at least 1000000 m,")
   })
 }
 
 test "without --spacings, a short study runs and says what it left out" with scenarios {
-  var street = half_example()
+  var street = Layout.parse(high_street_half)
   street.road = Road { ..street.road, carriageway_width: 11, length: 12 }
   street.pole_spacing = 60.5
   stdout = """
@@ -897,7 +900,7 @@ test "without --spacings, a short study runs and says what it left out" with sce
 
 fn with_two_listed() -> Layout {
   first = Luminaire { type_name: "street", x: 14.0, y: 5.25, height: 7 }
-  Layout { ..half_example(), luminaires: [first, Luminaire { ..first, x: 42.0 }] }
+  Layout { ..Layout.parse(high_street_half), luminaires: [first, Luminaire { ..first, x: 42.0 }] }
 }
 
 test "a search of spacings is refused if luminaires are listed and there's no length"
@@ -909,7 +912,7 @@ test "a search of spacings is refused if luminaires are listed and there's no le
 }
 
 test "one listed luminaire is enough, and is refused before the limits on size" with scenarios {
-  street = Layout { ..half_example(), luminaires: [with_two_listed().listed()[0]] }
+  street = Layout { ..Layout.parse(high_street_half), luminaires: [with_two_listed().listed()[0]] }
   options = each("48:48:1", "0.001:1000000:0.001", "30:60:1 --scale 9999")
   with_tool(() => {
     expect refusal(json.encode(street), "--spacings {options}").contains("don't repeat")
@@ -918,8 +921,10 @@ test "one listed luminaire is enough, and is refused before the limits on size" 
 
 test "an empty list of luminaires counts as none" with scenarios {
   with_tool(() => {
-    expect run_on(Layout { ..half_example(), luminaires: [] }, "-s 1 --spacings 30:200:1").stdout
-      .contains("\nChosen: spacing 48 m, tilt as given\n")
+    expect run_on(
+      Layout { ..Layout.parse(high_street_half), luminaires: [] },
+      "-s 1 --spacings 30:200:1",
+    ).stdout.contains("\nChosen: spacing 48 m, tilt as given\n")
   })
 }
 
@@ -1071,10 +1076,10 @@ test "light that's built to be on a step is in its band, unless it's a billionth
 test "an option that's given twice takes its last value" with scenarios {
   last = "--scale 1 --spacings 40:50:5 --tilts 10"
   with_tool(() => {
-    expected = run_on(half_example(), last)
+    expected = run_on(Layout.parse(high_street_half), last)
     expect expected.exit_code == 0
     twice = "--scale 2 --spacings 30:35:5 --tilts 5 {last} --out last.ppm"
-    expect run_on(half_example(), twice) == expected
+    expect run_on(Layout.parse(high_street_half), twice) == expected
     expect read_image("last.ppm") == read_image("out.ppm")
   })
 }

@@ -2,7 +2,7 @@ import ./assessment { Measure }
 import ./layout { LuxTarget }
 import ./luminaire { Lux }
 import ./road { Lanes, Metres }
-import ./samples { one_lamp, street_in_rows }
+import ./samples { high_street_rows, one_lamp }
 
 fn report_on(source: Str) -> Text {
   sample = Layout.parse(source)
@@ -104,7 +104,7 @@ test "what a study leaves out of each pole spacing is pointed out, to the millim
     (Metres(48.001), ""),
   )
 
-  var street = street_in_rows()
+  var street = Layout.parse(high_street_rows)
   street.road.length = Length(length)
   expect describe_grid(street, Grid.compute(street))[2..]
     == if left_out == "" { [] } else { ["Not studied: {left_out} m of each pole spacing"] }

@@ -1,7 +1,6 @@
 // Samples that the tests of several modules share.
 import ./layout { Layout }
 import ./luminaire { Lux }
-import ./pole_row { PoleRow }
 import ./search { Search }
 import ./trials { Spacings, Tilts }
 
@@ -19,18 +18,16 @@ pub const one_lamp = """
   }
   """
 
+// One street, with its luminaires listed, in two rows, and in rows with half a table. The last two
+// have no length, and so study one pole spacing.
 pub const high_street: [u8] = embed "../examples/high-street.json"
+pub const high_street_rows: [u8] = embed "../examples/high-street-rows.json"
+pub const high_street_half: [u8] = embed "../examples/high-street-half.json"
 
-// The example, with a row on each kerb in place of its listed luminaires.
-pub fn street_in_rows() -> Layout {
-  near = PoleRow { type_name: "street", y: -0.5, height: 7, tilt: 5.0 }
-  far = PoleRow { ..near, y: 11.0, rotation: 180.0, staggered: true }
-  Layout { ..Layout.parse(high_street), luminaires: none, pole_rows: [near, far], pole_spacing: 48 }
-}
-
-// Returns a search of that street. An option that's "" is left out.
+// Returns a search of the street in rows. An option that's "" is left out.
 pub fn search_of(spacings: Str, tilts: Str) -> Search {
-  Search.of(street_in_rows(), Spacings.read(spacings), Tilts.read(tilts)) else panic("it has rows")
+  street = Layout.parse(high_street_rows)
+  Search.of(street, Spacings.read(spacings), Tilts.read(tilts)) else panic("it has rows")
 }
 
 // The lux that a reader sees under the legend's swatches.

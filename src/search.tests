@@ -1,14 +1,15 @@
 import random
 import ./luminaire { Luminaire }
 import ./road { Metres }
-import ./samples { one_lamp, search_of, street_in_rows }
+import ./samples { high_street_rows, one_lamp, search_of }
 
 fn design(spacing: Length, degrees: luminaire.Tilt) -> Design {
   Design { spacing, tilt: TypedTilt { degrees, text: "{degrees}" } }
 }
 
 test "a design sets the spacing and tilts every row, and leaves listed luminaires alone" {
-  var street = street_in_rows()
+  var street = Layout.parse(high_street_rows)
+  street.road.length = 72
   street.luminaires = [Luminaire { type_name: "street", x: 10.0, y: -6.0, height: 9, tilt: 20.0 }]
   [near, far] = street.rows() else panic("it has two rows")
   expect Design { spacing: 30, tilt: none }.written_into(street)
@@ -28,8 +29,7 @@ test "a search needs rows, and takes from the layout what it isn't given" {
 }
 
 test "a spacing is found beyond one that fails" {
-  var street = street_in_rows()
-  street.road.length = none
+  var street = Layout.parse(high_street_rows)
   street.class.overall_uniformity = 0.475
   street.class.lengthwise_uniformity = 0.0
   expect search_of("48:56:2", "0,-5").run(street) == Outcome {
