@@ -11,8 +11,21 @@ import ./pole_row { PoleRow }
 import ./road { Metres, Road }
 import ./samples { high_street, high_street_half, high_street_rows, legend_steps, one_lamp }
 
-fn with_tool(scene: fn()) {
-  scenarios.run(main, autostart: false, files: [("lane.json", one_lamp)], scene)
+fn with_tool(scene: fn()) { scenarios.run(main, autostart: false, scene) }
+
+// Runs the command on a layout file with this text.
+fn run_on(source: [u8], options: Str = "", out: Str = "out.ppm") -> CommandResult {
+  write_file("layout.json", source)
+  run_command("layout.json -o {out} {options}")
+}
+
+// Runs a layout that has to be refused with no report and no new image, and returns the message.
+fn refusal(source: [u8], options: Str = "") -> Text {
+  write_file("out.ppm", "an older image")
+  outcome = run_on(source, options)
+  expect (outcome.exit_code, outcome.stdout) == (2, "")
+  expect read_file("out.ppm") == "an older image"
+  outcome.stderr
 }
 
 // The figures come from 0.8 * 1000 * 10 / distance^3 at each point, worked out separately.
@@ -31,7 +44,7 @@ const one_lamp_report = """
 
 test "a layout that meets its class exits with 0" with scenarios {
   with_tool(() => {
-    expect run_command("lane.json -o out.ppm") == CommandResult { stdout: one_lamp_report }
+    expect run_on(one_lamp) == CommandResult { stdout: one_lamp_report }
   })
 }
 
@@ -75,8 +88,7 @@ test "a bright cycle lane doesn't carry the average past its target" with scenar
 
     """
   with_tool(() => {
-    write_file("street.json", json.encode(street))
-    expect run_command("street.json -o out.ppm -s 1") == CommandResult { exit_code: 1, stdout }
+    expect run_on(json.encode(street), "-s 1") == CommandResult { exit_code: 1, stdout }
   })
 }
 
@@ -98,8 +110,7 @@ test "a dim cycle lane doesn't drag the average down, and nor does an edge strip
 
     """
   with_tool(() => {
-    write_file("street.json", json.encode(street))
-    expect run_command("street.json -o out.ppm -s 1") == CommandResult { stdout }
+    expect run_on(json.encode(street), "-s 1") == CommandResult { stdout }
   })
 }
 
@@ -118,9 +129,9 @@ test "a layout that misses any one target says which, and exits with 1" with sce
   )
 
   with_tool(() => {
-    write_file("dim.json", one_lamp.replace("\"{name}\": {target}", "\"{name}\": {raised}"))
+    source = one_lamp.replace("\"{name}\": {target}", "\"{name}\": {raised}")
     stdout = one_lamp_report.replace(met, missed).replace("Lane: met", "Lane: NOT MET")
-    expect run_command("dim.json -o out.ppm") == CommandResult { exit_code: 1, stdout }
+    expect run_on(source) == CommandResult { exit_code: 1, stdout }
     expect read_file_bytes("out.ppm") is not none
   })
 }
@@ -130,9 +141,8 @@ test "a layout that can't be used exits with 2, and gets no report" with scenari
     expect run_command("x -o out.ppm")
       == CommandResult { exit_code: 2, stderr: "aiming: \"x\": no such file or folder\n" }
 
-    write_file("bad.json", one_lamp.replace("0.8", "80"))
-    stderr = "aiming: bad.json: \"maintenance_factor\": must be above 0 and at most 1\n"
-    expect run_command("bad.json -o out.ppm") == CommandResult { exit_code: 2, stderr }
+    stderr = "aiming: layout.json: \"maintenance_factor\": must be above 0 and at most 1\n"
+    expect run_on(one_lamp.replace("0.8", "80")) == CommandResult { exit_code: 2, stderr }
     expect read_file_bytes("out.ppm") is none
   })
 }
@@ -155,7 +165,7 @@ fn pasted(c_angles: [Int], rows: [Int]) -> Pasted {
   }
 }
 
-fn eight_planes() -> Pasted {
+fn in_steps_of_45() -> Pasted {
   pasted([0, 45, 90, 135, 180, 225, 270, 315, 360], [0, 1, 3, 5, 6, 7, 9, 11, 0])
 }
 
@@ -174,16 +184,6 @@ fn lit_by(intensities: Pasted) -> Text {
   with_table(street, intensities)
 }
 
-// Runs a layout that has to be refused with no report and no new image, and returns the message.
-fn refusal(source: Str, options: Str = "") -> Text {
-  write_file("layout.json", source)
-  write_file("out.ppm", "an older image")
-  outcome = run_command("layout.json -o out.ppm {options}")
-  expect (outcome.exit_code, outcome.stdout) == (2, "")
-  expect read_file("out.ppm") == "an older image"
-  outcome.stderr
-}
-
 test "a table with planes missing is refused" with scenarios {
   as_far_as_210 = pasted([0, 30, 60, 90, 120, 150, 180, 210], [0, 1, 2, 3, 4, 5, 6, 7])
   every_third = pasted([0, 90, 180, 270], [0, 3, 6, 9])
@@ -195,7 +195,7 @@ test "a table with planes missing is refused" with scenarios {
 }
 
 test "a table whose C 360 row isn't its C 0 row is refused" with scenarios {
-  var intensities = eight_planes()
+  var intensities = in_steps_of_45()
   intensities.candela[8][3] = 2300.0
   with_tool(() => {
     expect refusal(lit_by(intensities))
@@ -226,29 +226,26 @@ test "a table in steps of exactly 45 degrees is used" with scenarios {
 
     """
   with_tool(() => {
-    write_file("street.json", lit_by(eight_planes()))
-    expect run_command("street.json -o out.ppm -s 1") == CommandResult { stdout }
+    expect run_on(lit_by(in_steps_of_45()), "-s 1") == CommandResult { stdout }
   })
 }
 
 test "the image is saved at the scale that's asked for" with scenarios {
   with_tool(() => {
     (flag, width, height) = each(("", 618, 88), (" --no-legend", 20, 6))
-    expect run_command("lane.json -o out.ppm --scale 2{flag}").exit_code == 0
+    expect run_on(one_lamp, "--scale 2{flag}").exit_code == 0
     image = read_file_bytes("out.ppm") else panic("there's no image")
     pixels = image.strip_prefix("P6\n{width} {height}\n255\n") else panic("the header is wrong")
     expect pixels.size == width * height * 3
-    expect run_command("lane.json -o out.ppm --scale 0").exit_code == 2
+    expect run_on(one_lamp, "--scale 0").exit_code == 2
   })
 }
 
 test "a map that's too large is refused, with the largest scale that fits" with scenarios {
   scale = each("761", "3200", "1000000001", "9223372036854775808", "9".repeat(5000))
   with_tool(() => {
-    expect refusal(
-      json.encode(Layout.parse(high_street)),
-      "--scale {scale} {each("", "--no-legend")}",
-    ) == "aiming: the map would have over 250000000 pixels: the largest --scale that fits is 760\n"
+    expect refusal(high_street, "--scale {scale} {each("", "--no-legend")}")
+      == "aiming: the map would have over 250000000 pixels: the largest --scale that fits is 760\n"
   })
 }
 
@@ -328,9 +325,8 @@ test "the corner lamp puts some point in every band" {
 test "each pixel of the saved map has the saved legend's colour for its point" with scenarios {
   (option, scale) = each(("", 32), ("--scale 1", 1), ("-s 9", 9), ("--scale 41", 41))
   with_tool(() => {
-    write_file("corner.json", corner_lamp)
-    expect run_command("corner.json -o full.ppm {option}").exit_code == 0
-    expect run_command("corner.json -o bare.ppm {option} --no-legend").exit_code == 0
+    expect run_on(corner_lamp, option, out: "full.ppm").exit_code == 0
+    expect run_on(corner_lamp, "{option} --no-legend", out: "bare.ppm").exit_code == 0
     (full, bare) = (read_image("full.ppm"), read_image("bare.ppm"))
     expect (bare.width, bare.height) == (15 * scale, 6 * scale)
     expect (full.width, full.height) == (max(15 * scale + 32, 618), 6 * scale + 82)
@@ -350,23 +346,24 @@ test "each pixel of the saved map has the saved legend's colour for its point" w
 
 test "the image never replaces the layout" with scenarios {
   with_tool(() => {
-    expect run_command("lane.json -o ./lane.json")
+    expect run_on(one_lamp, out: "./layout.json")
       == CommandResult { exit_code: 2, stderr: "aiming: --out would overwrite the layout\n" }
-    expect read_file("lane.json") == one_lamp
+    expect read_file("layout.json") == one_lamp
   })
 }
 
 test "an image that can't be saved exits with 3" with scenarios {
   with_tool(() => {
     stderr = "aiming: the image wasn't saved: \"no/out.ppm\": no such file or folder\n"
-    expect run_command("lane.json -o no/out.ppm") == CommandResult { exit_code: 3, stderr }
+    expect run_on(one_lamp, out: "no/out.ppm") == CommandResult { exit_code: 3, stderr }
   })
 }
 
 test "whatever fails, the image is the old one or the new one" with scenarios {
   with_tool(() => {
+    write_file("layout.json", one_lamp)
     write_file("out.ppm", "an older image")
-    check_all_or_nothing("lane.json -o out.ppm --scale 1 --no-legend")
+    check_all_or_nothing("layout.json -o out.ppm --scale 1 --no-legend")
   })
 }
 
@@ -382,15 +379,11 @@ test "a damaged layout is refused or assessed, and never panics" (position: u16,
 
 test "a reader that goes away ends the tool with 141" with scenarios {
   with_tool(() => {
-    process = start_command("lane.json -o out.ppm")
+    write_file("layout.json", one_lamp)
+    process = start_command("layout.json -o out.ppm")
     process.close_output()
     expect process.wait_for_exit(1m) == 141
   })
-}
-
-fn run_on(street: Layout, options: Str = "") -> CommandResult {
-  write_file("layout.json", json.encode(street))
-  run_command("layout.json -o out.ppm {options}")
 }
 
 test "rows light the road, and the report counts their luminaires" with scenarios {
@@ -409,7 +402,9 @@ test "rows light the road, and the report counts their luminaires" with scenario
     Class High street: met
 
     """
-  with_tool(() => { expect run_on(street) == CommandResult { stdout } })
+  with_tool(() => {
+    expect run_on(json.encode(street)) == CommandResult { stdout }
+  })
 }
 
 test "with no length, one spacing is studied, and listed luminaires add their light"
@@ -432,7 +427,7 @@ test "with no length, one spacing is studied, and listed luminaires add their li
 
     """
   with_tool(() => {
-    expect run_on(street) == CommandResult { exit_code: 1, stdout }
+    expect run_on(json.encode(street)) == CommandResult { exit_code: 1, stdout }
   })
 }
 
@@ -468,7 +463,8 @@ test "a search shows the gaps, and chooses the widest spacing" with scenarios {
 
     """
   with_tool(() => {
-    expect run_on(street, "--spacings 44:56:2 --tilts 0,-5") == CommandResult { stdout }
+    expect run_on(json.encode(street), "--spacings 44:56:2 --tilts 0,-5")
+      == CommandResult { stdout }
   })
 }
 
@@ -493,7 +489,7 @@ test "without --tilts, each row keeps its own" with scenarios {
 
     """
   with_tool(() => {
-    expect run_on(street, "--spacings 47.7:50.5:0.3") == CommandResult { stdout }
+    expect run_on(json.encode(street), "--spacings 47.7:50.5:0.3") == CommandResult { stdout }
   })
 }
 
@@ -522,7 +518,7 @@ test "without --spacings, the layout's is tried, and a tie goes to the lower til
 
     """
   with_tool(() => {
-    expect run_on(street, "--tilts 7.50,5,-5,-20") == CommandResult { stdout }
+    expect run_on(json.encode(street), "--tilts 7.50,5,-5,-20") == CommandResult { stdout }
   })
 }
 
@@ -548,16 +544,16 @@ test "if nothing passes, the narrowest spacing is shown" with scenarios {
 
     """
   with_tool(() => {
-    expect run_on(street, "--spacings 40:60:10 --tilts 10,-7.5,5")
+    expect run_on(json.encode(street), "--spacings 40:60:10 --tilts 10,-7.5,5")
       == CommandResult { exit_code: 1, stdout }
   })
 }
 
 test "a search that's too large is refused" with scenarios {
   with_tool(() => {
-    expect refusal(json.encode(Layout.parse(high_street_rows)), "--spacings 20:70:0.01 --tilts 0,5")
+    expect refusal(high_street_rows, "--spacings 20:70:0.01 --tilts 0,5")
       == "aiming: the search would have 10002 designs, and the limit is 10000\n"
-    expect refusal(json.encode(Layout.parse(high_street_rows)), "--spacings 30:90:30 --scale 700")
+    expect refusal(high_street_rows, "--spacings 30:90:30 --scale 700")
       == "aiming: the map would have over 250000000 pixels: the largest --scale that fits is 680\n"
   })
 }
@@ -568,27 +564,26 @@ test "a search is refused without rows, or with a wrong option, which is named" 
   with_tool(() => {
     expect refusal(one_lamp, "{option} {right}")
       == "aiming: {option} needs a layout with pole_rows\n"
-    expect refusal(json.encode(Layout.parse(high_street_rows)), "{option} {wrong}")
-      .contains("{option} has to be ")
+    expect refusal(high_street_rows, "{option} {wrong}").contains("{option} has to be ")
   })
 }
 
 test "a search prints nothing if its image isn't saved" with scenarios {
   with_tool(() => {
-    write_file("layout.json", json.encode(Layout.parse(high_street_rows)))
     (out, exit_code) = each(("layout.json", 2), ("no/out.ppm", 3))
-    outcome = run_command("layout.json -o {out} --tilts 0,5")
+    outcome = run_on(high_street_rows, "--tilts 0,5", out)
     expect (Int(outcome.exit_code), outcome.stdout) == (exit_code, "")
   })
 }
 
-type Tenths = Int where 1 <= it <= 60
+type Decimetres = Int where 1 <= it <= 60
+type TwoHundredths = Int where 1 <= it <= 60
 
 // Each design is written into the layout here, without the search's code, and is run alone.
 test "a search agrees with its designs run alone" (
-  start: Tenths,
-  step: Tenths,
-  uniformity: Tenths,
+  start: Decimetres,
+  step: Decimetres,
+  uniformity: TwoHundredths,
   has_length: Bool,
 ) with scenarios {
   var street = Layout.parse(high_street_rows)
@@ -604,7 +599,7 @@ test "a search agrees with its designs run alone" (
     List.filled_by(4, index => road.Length(Metres.units(40_000 + 100 * (start + index * step))))
   range = "{spacings[0]}:{spacings[3]}:{Metres.units(100 * step)}"
   with_tool(() => {
-    searched = run_on(street, "-s 2 --spacings {range} --tilts 12.5,-3,3")
+    searched = run_on(json.encode(street), "-s 2 --spacings {range} --tilts 12.5,-3,3")
     image = read_file_bytes("out.ppm")
 
     // The designs come in the order of preference, so the first that passes is the one to choose.
@@ -612,13 +607,14 @@ test "a search agrees with its designs run alone" (
     for spacing in reverse spacings {
       for tilt in [-3.0, 3.0, 12.5] {
         if label == "Shown"
-            and run_on(rewritten(street, spacing, tilt), "-s 1 --no-legend").exit_code == 0 {
+            and run_on(json.encode(rewritten(street, spacing, tilt)), "-s 1 --no-legend").exit_code
+              == 0 {
           (label, pick) = ("Chosen", (spacing, tilt))
         }
       }
     }
 
-    alone = run_on(rewritten(street, pick.0, pick.1), "-s 2")
+    alone = run_on(json.encode(rewritten(street, pick.0, pick.1)), "-s 2")
     expect searched.stdout.ends_with(
       "\n{label}: spacing {F64(pick.0)} m, tilt {pick.1}\n\n{alone.stdout}"
     )
@@ -642,16 +638,11 @@ fn street_half() -> Pasted {
 
 // Runs that example, and expects the same report and image with its table copied out whole.
 fn expect_half_and_whole(options: Str, stdout: Str) {
-  write_file("half.json", high_street_half)
-  expect run_command("half.json -o half.ppm -s 2 {options}") == CommandResult { stdout }
+  expect run_on(high_street_half, "-s 2 {options}", out: "half.ppm") == CommandResult { stdout }
 
   whole = pasted(List.filled_by(12, plane => 30 * plane), [6, 5, 4, 3, 4, 5, 6, 7, 8, 9, 8, 7])
-  write_file("whole.json", with_table(Layout.parse(high_street_rows), Pasted {
-    ..whole,
-    mirrored: false,
-  }))
-
-  expect run_command("whole.json -o whole.ppm -s 2 {options}") == CommandResult { stdout }
+  source = with_table(Layout.parse(high_street_rows), Pasted { ..whole, mirrored: false })
+  expect run_on(source, "-s 2 {options}", out: "whole.ppm") == CommandResult { stdout }
   expect read_image("half.ppm") == read_image("whole.ppm")
 }
 
@@ -753,7 +744,9 @@ test "half a table may be measured between the axes" with scenarios {
     Class Side street: met
 
     """
-  with_tool(() => { expect run_on(street) == CommandResult { stdout } })
+  with_tool(() => {
+    expect run_on(json.encode(street)) == CommandResult { stdout }
+  })
 }
 
 test "the mirror tilts and turns with its luminaire, beside a whole table" with scenarios {
@@ -775,7 +768,9 @@ test "the mirror tilts and turns with its luminaire, beside a whole table" with 
     Class Side street: met
 
     """
-  with_tool(() => { expect run_on(street) == CommandResult { stdout } })
+  with_tool(() => {
+    expect run_on(json.encode(street)) == CommandResult { stdout }
+  })
 }
 
 test "a half table must say that it's mirrored, and a whole one mustn't" with scenarios {
@@ -812,7 +807,7 @@ test "a table with two intensities straight down is refused" with scenarios {
   var mistyped = Pasted { ..street_half(), mirrored: true }
   mistyped.candela[2][0] = 19000.0
 
-  square = eight_planes()
+  square = in_steps_of_45()
   swapped = Pasted {
     ..pasted([0, 40, 80, 120, 160, 200, 240, 280, 320], []),
     candela: List.filled_by(9, cone => square.candela.map(row => row[cone])),
@@ -854,7 +849,7 @@ test "a study has to cover the widest spacing that's tried, and not TO or the la
   street.pole_spacing = 80
   street.road.length = 50.5
   with_tool(() => {
-    expect run_on(street, "-s 1 --spacings 30.5:55:5").stdout.contains("\nChosen: ")
+    expect run_on(json.encode(street), "-s 1 --spacings 30.5:55:5").stdout.contains("\nChosen: ")
 
     street.road.length = 50.499
     expect refusal(json.encode(street), "--spacings 30.5:55:5").contains("at least 50.5 m,")
@@ -891,8 +886,8 @@ test "without --spacings, a short study runs and says what it left out" with sce
 
     """
   with_tool(() => {
-    expect run_on(street) == CommandResult { stdout }
-    expect run_on(street, "--tilts 5") == CommandResult {
+    expect run_on(json.encode(street)) == CommandResult { stdout }
+    expect run_on(json.encode(street), "--tilts 5") == CommandResult {
       stdout: "Tilt 5: met at 60.5 m\nChosen: spacing 60.5 m, tilt 5\n\n{stdout}",
     }
   })
@@ -922,7 +917,7 @@ test "one listed luminaire is enough, and is refused before the limits on size" 
 test "an empty list of luminaires counts as none" with scenarios {
   with_tool(() => {
     expect run_on(
-      Layout { ..Layout.parse(high_street_half), luminaires: [] },
+      json.encode(Layout { ..Layout.parse(high_street_half), luminaires: [] }),
       "-s 1 --spacings 30:200:1",
     ).stdout.contains("\nChosen: spacing 48 m, tilt as given\n")
   })
@@ -952,8 +947,8 @@ test "a layout that's just within each rule for searches and tables is searched"
 
     """
   with_tool(() => {
-    write_file("street.json", with_table(street, intensities))
-    expect run_command("street.json -o out.ppm -s 1 --spacings 30:54:5") == CommandResult { stdout }
+    expect run_on(with_table(street, intensities), "-s 1 --spacings 30:54:5")
+      == CommandResult { stdout }
   })
 }
 
@@ -992,8 +987,7 @@ test "a figure that's exactly on its target meets it, and one that's just short 
 
     """
   with_tool(() => {
-    write_file("tie.json", exact_tie.replace(`"minimum": 5`, "\"minimum\": {target}"))
-    expect run_command("tie.json -o out.ppm -s 1")
+    expect run_on(exact_tie.replace(`"minimum": 5`, "\"minimum\": {target}"), "-s 1")
       == CommandResult { exit_code: if verdict == "met" { 0 } else { 1 }, stdout }
   })
 }
@@ -1004,19 +998,19 @@ test "light that's exactly on a step is drawn in the band from that step" with s
     .replace(`"x": 1.5, "y": -1.5, "height": 8`, `"x": 4.5, "y": 1.5, "height": 6`)
     .replace("1800", "1500")
   with_tool(() => {
-    write_file("tie.json", source)
-    expect run_command("tie.json -o out.ppm -s 1").exit_code == 0
+    expect run_on(source, "-s 1").exit_code == 0
     image = read_image("out.ppm")
     expect image.swatches(35).find(image.pixel(20, 17)) == legend_steps.find(25.0)
   })
 }
 
+type Unit = Int where 1 <= it <= 60  // in decimetres
 type Percent = Int where 1 <= it <= 100
 type Lean = Int where -30 <= it <= 30
 
-// Returns a lane whose 10 by 3 points are 1 by 8 units apart, where a unit is in decimetres. A lamp
-// with the same intensity all round is 12 units above the middle row's first point.
-fn lane_to_scale(unit: Int, factor: Percent, candela: F64, tilt: Lean) -> Layout {
+// Returns a lane whose 10 by 3 points are 1 by 8 units apart. A lamp with the same intensity all
+// round is 12 units above the middle row's first point.
+fn lane_to_scale(unit: Unit, factor: Percent, candela: F64, tilt: Lean) -> Layout {
   size = Metres.units(100 * unit)
   lamp = IntensityTable {
     c_angles: [0.0],
@@ -1036,7 +1030,7 @@ fn lane_to_scale(unit: Int, factor: Percent, candela: F64, tilt: Lean) -> Layout
 
 // The darkest point is 17 units from the lamp, and the ends of the centre line are 12 and 15.
 test "a layout that's built to be on its targets meets them, in a search too" (
-  unit: Tenths,
+  unit: Unit,
   factor: Percent,
   power: Percent,
   tilt: Lean,
@@ -1062,7 +1056,7 @@ test "a layout that's built to be on its targets meets them, in a search too" (
 }
 
 test "light that's built to be on a step is in its band, unless it's a billionth short" (
-  unit: Tenths,
+  unit: Unit,
   factor: Percent,
   tilt: Lean,
 ) {
@@ -1076,10 +1070,10 @@ test "light that's built to be on a step is in its band, unless it's a billionth
 test "an option that's given twice takes its last value" with scenarios {
   last = "--scale 1 --spacings 40:50:5 --tilts 10"
   with_tool(() => {
-    expected = run_on(Layout.parse(high_street_half), last)
+    expected = run_on(high_street_half, last)
     expect expected.exit_code == 0
     twice = "--scale 2 --spacings 30:35:5 --tilts 5 {last} --out last.ppm"
-    expect run_on(Layout.parse(high_street_half), twice) == expected
+    expect run_on(high_street_half, twice) == expected
     expect read_image("last.ppm") == read_image("out.ppm")
   })
 }
