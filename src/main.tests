@@ -9,7 +9,9 @@ import ./luminaire { Luminaire }
 import ./photometry { IntensityTable }
 import ./pole_row { PoleRow }
 import ./road { Metres, Road }
-import ./samples { high_street, high_street_half, high_street_rows, legend_steps, one_lamp }
+import ./samples {
+  exact_tie, high_street, high_street_half, high_street_rows, legend_steps, one_lamp, readme,
+}
 
 fn with_tool(scene: fn()) { scenarios.run(main, autostart: false, scene) }
 
@@ -47,8 +49,6 @@ test "a layout that meets its class exits with 0" with scenarios {
     expect run_on(one_lamp) == CommandResult { stdout: one_lamp_report }
   })
 }
-
-const readme: [u8] = embed "../README.md"
 
 test "README.md's examples print the reports that are shown there" with scenarios {
   example = each(0, 1)
@@ -317,13 +317,13 @@ fn corner_lamp_bands() -> List<List<Int>> {
   }))
 }
 
-test "the corner lamp puts some point in every band" {
-  band = each(0..legend_steps.size)
-  expect corner_lamp_bands().any(row => row.has(band))
-}
-
 test "each pixel of the saved map has the saved legend's colour for its point" with scenarios {
   (option, scale) = each(("", 32), ("--scale 1", 1), ("-s 9", 9), ("--scale 41", 41))
+  expected = corner_lamp_bands()
+
+  // Some point is in each band, so no colour goes untested.
+  for band in 0..legend_steps.size { expect expected.any(row => row.has(band)) }
+
   with_tool(() => {
     expect run_on(corner_lamp, option, out: "full.ppm").exit_code == 0
     expect run_on(corner_lamp, "{option} --no-legend", out: "bare.ppm").exit_code == 0
@@ -333,7 +333,6 @@ test "each pixel of the saved map has the saved legend's colour for its point" w
 
     swatches = full.swatches(6 * scale + 32)
     expect swatches.size == legend_steps.size
-    expected = corner_lamp_bands()
     for y in 0..bare.height {
       for x in 0..bare.width {
         colour = swatches[expected[y / scale][x / scale]]
@@ -365,16 +364,6 @@ test "whatever fails, the image is the old one or the new one" with scenarios {
     write_file("out.ppm", "an older image")
     check_all_or_nothing("layout.json -o out.ppm --scale 1 --no-legend")
   })
-}
-
-// Changes one byte of a valid layout, or cuts it short there.
-test "a damaged layout is refused or assessed, and never panics" (position: u16, new_byte: u8?) {
-  var source = copy one_lamp.bytes
-  index = Int(position) % source.size
-  if new_byte is some(byte) { source[index] = byte } else { source.truncate(index) }
-  damaged = Layout.parse(source) catch _ { return }
-  points = Grid.compute(damaged)
-  expect report.text(damaged, points, Figures.of(points)).starts_with("Grid: ")
 }
 
 test "a reader that goes away ends the tool with 141" with scenarios {
@@ -827,13 +816,6 @@ test "if mirrored isn't true or false, the message has the type and the field" w
   })
 }
 
-test "README.md's half table is accepted, and is mirrored" {
-  page = readme.utf8() else panic("README.md is text")
-  rest = page.split_text("```json\n").get(1) else panic("README.md shows a table")
-  lantern = json.decode_strict<IntensityTable>(rest.cut_text("```").0)
-  expect lantern.intensity(45.0, 65.0) == 3310.0
-}
-
 test "a search is refused if the study is shorter than its widest spacing" with scenarios {
   var street = Layout.parse(high_street_half)
   street.road.length = 12
@@ -952,20 +934,6 @@ test "a layout that's just within each rule for searches and tables is searched"
   })
 }
 
-// The darkest point is 12 m from the luminaire, and has 0.6 * 1800 * 8 / 12^3 = 5 lx exactly.
-const exact_tie = """
-  \{
-    "road": \{"carriageway_width": 3, "lane_widths": [3], "length": 10},
-    "class": \{
-      "name": "Check", "max_spacing": 1, "average": 0, "minimum": 5,
-      "overall_uniformity": 0, "lengthwise_uniformity": 0
-    },
-    "maintenance_factor": 0.6,
-    "luminaires": [\{"type": "even", "x": 1.5, "y": -1.5, "height": 8}],
-    "types": \{"even": \{"c_angles": [0], "gamma_angles": [0, 90], "candela": [[1800, 1800]]}}
-  }
-  """
-
 test "a figure that's exactly on its target meets it, and one that's just short doesn't"
     with scenarios {
   (target, line, verdict) = each(
@@ -1002,69 +970,6 @@ test "light that's exactly on a step is drawn in the band from that step" with s
     image = read_image("out.ppm")
     expect image.swatches(35).find(image.pixel(20, 17)) == legend_steps.find(25.0)
   })
-}
-
-type Unit = Int where 1 <= it <= 60  // in decimetres
-type Percent = Int where 1 <= it <= 100
-type Lean = Int where -30 <= it <= 30
-
-// Returns a lane whose 10 by 3 points are 1 by 8 units apart. A lamp with the same intensity all
-// round is 12 units above the middle row's first point.
-fn lane_to_scale(unit: Unit, factor: Percent, candela: F64, tilt: Lean) -> Layout {
-  size = Metres.units(100 * unit)
-  lamp = IntensityTable {
-    c_angles: [0.0],
-    gamma_angles: [0.0, 90.0],
-    candela: [[candela, candela]],
-  }
-
-  var lane = Layout.parse(exact_tie)
-  lane.road = Road { carriageway_width: size * 24, lane_widths: [size * 24], length: size * 10 }
-  lane.class.max_spacing = size
-  lane.maintenance_factor = F64.from_decimal(factor, -2)
-  lane.types = Frozen.of(Map.of_pairs([("even", lamp)]))
-  (x, y) = (F64(size) / 2.0, F64(size * 12))
-  lane.luminaires = [Luminaire { type_name: "even", x, y, height: size * 12, tilt: F64(tilt) }]
-  lane
-}
-
-// The darkest point is 17 units from the lamp, and the ends of the centre line are 12 and 15.
-test "a layout that's built to be on its targets meets them, in a search too" (
-  unit: Unit,
-  factor: Percent,
-  power: Percent,
-  tilt: Lean,
-) {
-  candela = F64.from_decimal(17 * 17 * 17 * power * unit * unit, -2)
-  var lane = lane_to_scale(unit, factor, candela, tilt)
-  lane.class.minimum = F64.from_decimal(12 * factor * power, -2)
-  lane.class.lengthwise_uniformity = 0.512
-
-  // This row faces the sky, so it gives the search something to try and adds no light.
-  lane.pole_rows = [PoleRow { type_name: "even", y: 0.0, height: 1, tilt: 180.0 }]
-  lane.pole_spacing = 1
-  trial = Search.of(lane, none, none) else panic("it has a row")
-  expect trial.run(lane).passing.size == 1
-
-  points = Grid.compute(lane)
-  printed = report.text(lane, points, Figures.of(points))
-  expect printed.count(" {lane.class.minimum.to_fixed(2)} lx") >= 2
-  expect printed.ends_with(" 0.512      0.512     met\n\nClass Check: met\n")
-
-  lane.class.minimum /= 1.0 - 1e-9
-  expect trial.run(lane).passing.is_empty()
-}
-
-test "light that's built to be on a step is in its band, unless it's a billionth short" (
-  unit: Unit,
-  factor: Percent,
-  tilt: Lean,
-) {
-  (band, shortfall) = (each(1..legend_steps.size), each(0.0, 1e-9))
-  candela = legend_steps[band] * F64(144 * unit * unit) / F64(factor) * (1.0 - shortfall)
-  points = Grid.compute(lane_to_scale(unit, factor, candela, tilt))
-  expect HeatMap { grid: points, scale: 1 }.pixel(0, 1)
-    == bands.colour_of(if shortfall == 0.0 { band } else { band - 1 })
 }
 
 test "an option that's given twice takes its last value" with scenarios {

@@ -1,4 +1,5 @@
 import json
+import ./samples { readme }
 
 fn eight_planes() -> IntensityTable {
   IntensityTable {
@@ -172,6 +173,13 @@ test "a mirrored table has the light of 180 minus C on its other side" {
 test "a mirrored table's first and last rows hold across the mirror" {
   expect five_planes().intensity(each(80.0, 85.0, 90.0, 99.0, 100.0), 75.0) == 200.0
   expect five_planes().intensity(each(250.0, 251.0, 270.0, 280.0, 290.0), 75.0) == 101.0
+}
+
+test "README.md's half table is accepted, and is mirrored" {
+  page = readme.utf8() else panic("README.md is text")
+  rest = page.split_text("```json\n").get(1) else panic("README.md shows a table")
+  lantern = json.decode_strict<IntensityTable>(rest.cut_text("```").0)
+  expect lantern.intensity(45.0, 65.0) == 3310.0
 }
 
 type Offset = F64 where 0.0 <= it <= 22.5

@@ -115,6 +115,16 @@ test "a class's name can't add lines to the report" {
   expect forged.lines().size == report_on(one_lamp).lines().size
 }
 
+// Changes one byte of a valid layout, or cuts it short there.
+test "a damaged layout is refused or assessed, and never panics" (position: u16, new_byte: u8?) {
+  var source = copy one_lamp.bytes
+  index = Int(position) % source.size
+  if new_byte is some(byte) { source[index] = byte } else { source.truncate(index) }
+  damaged = Layout.parse(source) catch _ { return }
+  points = Grid.compute(damaged)
+  expect text(damaged, points, Figures.of(points)).starts_with("Grid: ")
+}
+
 test "two or more spacings in succession are a range, and none has trailing zeros" {
   expect ranges([100], 2) == "100"
   expect ranges([44, 46], 2) == "44 to 46"
