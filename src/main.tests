@@ -4,7 +4,7 @@ import server/scenarios {
   CommandResult, check_all_or_nothing, read_file, read_file_bytes, run_command, start_command,
   write_file,
 }
-import ./bands { Colour }
+import ./command/helpers { read_image, refusal, run_on, single_row, with_two_listed }
 import ./luminaire { Luminaire }
 import ./photometry { IntensityTable }
 import ./pole_row { PoleRow }
@@ -13,22 +13,8 @@ import ./samples {
   exact_tie, high_street, high_street_half, high_street_rows, legend_steps, one_lamp, readme,
 }
 
-fn with_tool(scene: fn()) { scenarios.run(main, autostart: false, scene) }
-
-// Runs the command on a layout file with this text.
-fn run_on(source: [u8], options: Str = "", out: Str = "out.ppm") -> CommandResult {
-  write_file("layout.json", source)
-  run_command("layout.json -o {out} {options}")
-}
-
-// Runs a layout that has to be refused with no report and no new image, and returns the message.
-fn refusal(source: [u8], options: Str = "") -> Text {
-  write_file("out.ppm", "an older image")
-  outcome = run_on(source, options)
-  expect (outcome.exit_code, outcome.stdout) == (2, "")
-  expect read_file("out.ppm") == "an older image"
-  outcome.stderr
-}
+// Runs a scene on a simulated machine that has the command installed.
+pub fn with_tool(scene: fn()) { scenarios.run(main, autostart: false, scene) }
 
 // The figures come from 0.8 * 1000 * 10 / distance^3 at each point, worked out separately.
 const one_lamp_report = """
@@ -62,13 +48,6 @@ test "README.md's examples print the reports that are shown there" with scenario
     write_file("tmp/aiming", "")  // The build leaves this, and so makes the folder.
     expect run_command(arguments) == CommandResult { stdout }
   })
-}
-
-// The example, with all of its poles in one line.
-fn single_row(y: luminaire.Coordinate, tilt: luminaire.Tilt) -> Layout {
-  var street = Layout.parse(high_street)
-  street.luminaires = street.listed().map(each => Luminaire { ..each, y, tilt, rotation: 0.0 })
-  street
 }
 
 test "a bright cycle lane doesn't carry the average past its target" with scenarios {
@@ -230,17 +209,6 @@ test "a table in steps of exactly 45 degrees is used" with scenarios {
   })
 }
 
-test "the image is saved at the scale that's asked for" with scenarios {
-  with_tool(() => {
-    (flag, width, height) = each(("", 618, 88), (" --no-legend", 20, 6))
-    expect run_on(one_lamp, "--scale 2{flag}").exit_code == 0
-    image = read_file_bytes("out.ppm") else panic("there's no image")
-    pixels = image.strip_prefix("P6\n{width} {height}\n255\n") else panic("the header is wrong")
-    expect pixels.size == width * height * 3
-    expect run_on(one_lamp, "--scale 0").exit_code == 2
-  })
-}
-
 test "a map that's too large is refused, with the largest scale that fits" with scenarios {
   scale = each("761", "3200", "1000000001", "9223372036854775808", "9".repeat(5000))
   with_tool(() => {
@@ -267,102 +235,6 @@ test "a grid that's too large is refused with its number of points, at any scale
   with_tool(() => {
     expect refusal(thousand_kilometres(max_spacing: 0.3), option)
       == "aiming: the grid would have 10000002 points, and the limit is 10000000\n"
-  })
-}
-
-// A saved PPM file, as a viewer reads it.
-data Image { width: Int, height: Int, pixels: List<u8> }
-
-fn read_image(path: Str) -> Image {
-  bytes = read_file_bytes(path) else panic("there's no image")
-  (size, rest) = (bytes.strip_prefix("P6\n") else panic("it isn't a PPM")).cut('\n')
-  [width, height] = size.words().filter_map(word => word.to_int()) else panic("it has no size")
-  pixels = rest?.strip_prefix("255\n") else panic("it isn't a byte for each channel")
-  expect pixels.size == width * height * 3
-  Image { width, height, pixels }
-}
-
-fn Image.pixel(self, x: Int, y: Int) -> Colour {
-  at = (y * @width + x) * 3
-  [@pixels[at], @pixels[at + 1], @pixels[at + 2]]
-}
-
-// Returns the colours that are met along a row, from the left, without the background at each end.
-fn Image.swatches(self, y: Int) -> List<Colour> {
-  var colours = List.filled_by(@width, x => @pixel(x, y))
-  colours.dedup()
-  colours[1..colours.size - 1]
-}
-
-// The lamp is near one corner, so a map that's flipped either way is different.
-const corner_lamp = """
-  \{
-    "road": \{"carriageway_width": 9, "lane_widths": [3, 6], "length": 30},
-    "class": \{
-      "name": "Any", "max_spacing": 2, "average": 0, "minimum": 0,
-      "overall_uniformity": 0, "lengthwise_uniformity": 0
-    },
-    "maintenance_factor": 0.8,
-    "luminaires": [\{"type": "globe", "x": 3.2, "y": 1.1, "height": 4}],
-    "types": \{"globe": \{"c_angles": [0], "gamma_angles": [0, 90], "candela": [[2500, 2500]]}}
-  }
-  """
-
-// Returns the position in the legend of each of its points, with the far edge of the road first.
-fn corner_lamp_bands() -> List<List<Int>> {
-  [8.0, 6.0, 4.0, 2.5, 1.5, 0.5].map(y => List.filled_by(15, column => {
-    (dx, dy) = (1.0 + 2.0 * F64(column) - 3.2, y - 1.1)
-    lux = 0.8 * 2500.0 * 4.0 / (dx * dx + dy * dy + 16.0).pow(1.5)
-    legend_steps.count(step => step <= lux) - 1
-  }))
-}
-
-test "each pixel of the saved map has the saved legend's colour for its point" with scenarios {
-  (option, scale) = each(("", 32), ("--scale 1", 1), ("-s 9", 9), ("--scale 41", 41))
-  expected = corner_lamp_bands()
-
-  // Some point is in each band, so no colour goes untested.
-  for band in 0..legend_steps.size { expect expected.any(row => row.has(band)) }
-
-  with_tool(() => {
-    expect run_on(corner_lamp, option, out: "full.ppm").exit_code == 0
-    expect run_on(corner_lamp, "{option} --no-legend", out: "bare.ppm").exit_code == 0
-    (full, bare) = (read_image("full.ppm"), read_image("bare.ppm"))
-    expect (bare.width, bare.height) == (15 * scale, 6 * scale)
-    expect (full.width, full.height) == (max(15 * scale + 32, 618), 6 * scale + 82)
-
-    swatches = full.swatches(6 * scale + 32)
-    expect swatches.size == legend_steps.size
-    for y in 0..bare.height {
-      for x in 0..bare.width {
-        colour = swatches[expected[y / scale][x / scale]]
-        expect bare.pixel(x, y) == colour
-        expect full.pixel(16 + x, 16 + y) == colour
-      }
-    }
-  })
-}
-
-test "the image never replaces the layout" with scenarios {
-  with_tool(() => {
-    expect run_on(one_lamp, out: "./layout.json")
-      == CommandResult { exit_code: 2, stderr: "aiming: --out would overwrite the layout\n" }
-    expect read_file("layout.json") == one_lamp
-  })
-}
-
-test "an image that can't be saved exits with 3" with scenarios {
-  with_tool(() => {
-    stderr = "aiming: the image wasn't saved: \"no/out.ppm\": no such file or folder\n"
-    expect run_on(one_lamp, out: "no/out.ppm") == CommandResult { exit_code: 3, stderr }
-  })
-}
-
-test "whatever fails, the image is the old one or the new one" with scenarios {
-  with_tool(() => {
-    write_file("layout.json", one_lamp)
-    write_file("out.ppm", "an older image")
-    check_all_or_nothing("layout.json -o out.ppm --scale 1 --no-legend")
   })
 }
 
@@ -875,11 +747,6 @@ test "without --spacings, a short study runs and says what it left out" with sce
   })
 }
 
-fn with_two_listed() -> Layout {
-  first = Luminaire { type_name: "street", x: 14.0, y: 5.25, height: 7 }
-  Layout { ..Layout.parse(high_street_half), luminaires: [first, Luminaire { ..first, x: 42.0 }] }
-}
-
 test "a search of spacings is refused if luminaires are listed and there's no length"
     with scenarios {
   with_tool(() => {
@@ -957,18 +824,6 @@ test "a figure that's exactly on its target meets it, and one that's just short 
   with_tool(() => {
     expect run_on(exact_tie.replace(`"minimum": 5`, "\"minimum\": {target}"), "-s 1")
       == CommandResult { exit_code: if verdict == "met" { 0 } else { 1 }, stdout }
-  })
-}
-
-test "light that's exactly on a step is drawn in the band from that step" with scenarios {
-  // The fifth point of the middle row has 0.6 * 1500 / 6^2 = 25 lx.
-  source = exact_tie
-    .replace(`"x": 1.5, "y": -1.5, "height": 8`, `"x": 4.5, "y": 1.5, "height": 6`)
-    .replace("1800", "1500")
-  with_tool(() => {
-    expect run_on(source, "-s 1").exit_code == 0
-    image = read_image("out.ppm")
-    expect image.swatches(35).find(image.pixel(20, 17)) == legend_steps.find(25.0)
   })
 }
 
