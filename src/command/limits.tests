@@ -46,12 +46,14 @@ test "the default scale is refused too, and never lowered" with scenarios {
 }
 
 test "rows with too many luminaires are refused with their number" with scenarios {
-  var street = Layout.parse(high_street_rows)
+  (source, spacing, count) =
+    each((high_street_rows, Length(0.001), 424_001), (high_street_half, Length(0.004), 106_001))
+  var street = Layout.parse(source)
   street.road.length = 72
-  street.pole_spacing = 0.001
+  street.pole_spacing = spacing
   with_tool(() => {
     expect refusal(json.encode(street))
-      == "aiming: the rows would have 424001 luminaires, and the limit is 100000\n"
+      == "aiming: the rows would have {count} luminaires, and the limit is 100000\n"
   })
 }
 

@@ -51,10 +51,11 @@ test "a layout that misses any one target says which, and exits with 1" with sce
   })
 }
 
-test "a figure that's exactly on its target meets it, and one that's just short doesn't"
+test "a figure that's within the allowance of its target meets it, and no other does"
     with scenarios {
   (target, line, verdict) = each(
     ("5", "Minimum illuminance      5.00 lx    5.00 lx", "met"),
+    ("5.000000002", "Minimum illuminance   5.000000002 lx 5.000000002 lx", "met"),
     ("5.0000001", "Minimum illuminance   5.0000000 lx 5.0000001 lx", "NOT MET"),
     ("5.000000006", "Minimum illuminance   5.000000000 lx 5.000000006 lx", "NOT MET"),
   )
@@ -156,6 +157,31 @@ test "with no length, one spacing is studied, and listed luminaires add their li
     Minimum illuminance     11.78 lx    3.00 lx  met
     Overall uniformity       0.36       0.40     NOT MET
     Lengthwise uniformity    0.24       0.30     NOT MET
+
+    Class High street: NOT MET
+
+    """
+  with_tool(() => {
+    expect run_on(json.encode(street)) == CommandResult { exit_code: 1, stdout }
+  })
+}
+
+test "a staggered row with no pole in reach leaves the road dark" with scenarios {
+  var street = Layout.parse(high_street_half)
+  street.road.length = 10
+  street.class.minimum = 0.0
+  street.pole_spacing = 1000
+  street.pole_rows = [street.rows()[1]]
+  stdout = """
+    Luminaires in rows: 0, spaced 1000 m
+    Grid: 10 points along the road, 1.000 m apart, by 9 across
+    Not studied: 990 m of each pole spacing
+
+                           Result     Target
+    Average illuminance      0.00 lx   10.00 lx  NOT MET
+    Minimum illuminance      0.00 lx    0.00 lx  met
+    Overall uniformity       0.00       0.40     NOT MET
+    Lengthwise uniformity    0.00       0.30     NOT MET
 
     Class High street: NOT MET
 

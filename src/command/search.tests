@@ -5,7 +5,7 @@ import ../layout { Layout }
 import ../luminaire { Luminaire, Tilt }
 import ../main { with_tool }
 import ../pole_row { PoleRow }
-import ../road { Length, Metres }
+import ../road { Length, Metres, Road }
 import ../samples { high_street_half, high_street_rows, one_lamp }
 import ./helpers { refusal, run_on, with_two_listed }
 
@@ -101,6 +101,36 @@ test "without --spacings, the layout's is tried, and a tie goes to the lower til
   })
 }
 
+test "--tilts alone searches a short study, and the report says what it left out" with scenarios {
+  var street = Layout.parse(high_street_half)
+  street.road = Road { ..street.road, carriageway_width: 11, length: 20 }
+  street.luminaires = [Luminaire { type_name: "street", x: 10.0, y: -6.0, height: 9, tilt: 20.0 }]
+  stdout = """
+    Tilt -20: not met
+    Tilt 10: met at 48 m
+    Tilt -10.0: met at 48 m
+    Chosen: spacing 48 m, tilt -10.0
+
+    Luminaires in rows: 6, spaced 48 m
+    Grid: 14 points along the road, 1.429 m apart, by 9 across
+    Not studied: 0.25 m at each edge, which is in no lane
+    Not studied: 28 m of each pole spacing
+
+                           Result     Target
+    Average illuminance     19.74 lx   10.00 lx  met
+    Minimum illuminance      7.99 lx    3.00 lx  met
+    Overall uniformity       0.40       0.40     met
+    Lengthwise uniformity    0.37       0.30     met
+
+    Class High street: met
+
+    """
+  with_tool(() => {
+    expect run_on(json.encode(street), "--tilts 25 --tilts -20,10,-10.0")
+      == CommandResult { stdout }
+  })
+}
+
 test "if nothing passes, the narrowest spacing is shown" with scenarios {
   var street = Layout.parse(high_street_rows)
   street.class.average = 25.0
@@ -177,6 +207,23 @@ test "a search prints nothing if its image isn't saved" with scenarios {
     (out, exit_code) = each(("layout.json", 2), ("no/out.ppm", 3))
     outcome = run_on(high_street_rows, "--tilts 0,5", out)
     expect (Int(outcome.exit_code), outcome.stdout) == (exit_code, "")
+  })
+}
+
+test "a search of spacings that can't save its image says so" with scenarios {
+  stderr = "aiming: the image wasn't saved: \"missing/map.ppm\": no such file or folder\n"
+  with_tool(() => {
+    expect run_on(high_street_half, "--spacings 40:50:5", out: "missing/map.ppm")
+      == CommandResult { exit_code: 3, stderr }
+  })
+}
+
+test "a search of spacings still needs the layout's own pole_spacing" with scenarios {
+  var street = Layout.parse(high_street_half)
+  street.pole_spacing = none
+  with_tool(() => {
+    expect refusal(json.encode(street), "--spacings 30:40:5")
+      == "aiming: layout.json: \"pole_spacing\": is needed with pole_rows\n"
   })
 }
 

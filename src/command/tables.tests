@@ -5,6 +5,7 @@ import ../layout { Layout, LightingClass }
 import ../luminaire { Luminaire, Tilt }
 import ../main { with_tool }
 import ../photometry { IntensityTable }
+import ../pole_row { PoleRow }
 import ../road { Road }
 import ../samples { high_street, high_street_half, high_street_rows }
 import ./helpers { read_image, refusal, run_on, single_row, with_two_listed }
@@ -159,6 +160,37 @@ test "a search with half a table chooses as it does with the whole of it" with s
   with_tool(() => expect_half_and_whole("--spacings 40:56:2 --tilts 0,10", stdout))
 }
 
+test "half a table may have just four planes, 45 degrees apart" with scenarios {
+  var street = Layout.parse(high_street_half)
+  half = street.types.get("street") else panic("the example has this type")
+  four_planes = IntensityTable {
+    ..half,
+    c_angles: [112.5, 157.5, 202.5, 247.5],
+    candela: [1, 2, 4, 5].map(row => half.candela[row]),
+  }
+
+  street.types = Frozen.of(Map.of_pairs([("street", four_planes)]))
+  stdout = """
+    Tilt as given: met at 40 to 44 m
+    Chosen: spacing 44 m, tilt as given
+
+    Luminaires in rows: 9, spaced 44 m
+    Grid: 30 points along the road, 1.467 m apart, by 9 across
+
+                           Result     Target
+    Average illuminance     16.30 lx   10.00 lx  met
+    Minimum illuminance      8.40 lx    3.00 lx  met
+    Overall uniformity       0.51       0.40     met
+    Lengthwise uniformity    0.32       0.30     met
+
+    Class High street: met
+
+    """
+  with_tool(() => {
+    expect run_on(json.encode(street), "--spacings 40:52:4") == CommandResult { stdout }
+  })
+}
+
 test "half a table may be measured between the axes" with scenarios {
   street = side_street(json.decode<IntensityTable>(between_the_axes), [
     Luminaire { type_name: "lantern", x: 9.0, y: 2.0, height: 8, tilt: 10.0 },
@@ -296,6 +328,15 @@ test "a table with two intensities straight down is refused" with scenarios {
   source = with_table(Layout.parse(high_street_rows), each(mistyped, swapped))
   with_tool(() => {
     expect refusal(source).contains(`"types.street": the entries at gamma 0 may differ by at most`)
+  })
+}
+
+test "a row whose type has no table is named" with scenarios {
+  var street = Layout.parse(high_street_half)
+  street.pole_rows = [street.rows()[0], PoleRow { ..street.rows()[1], type_name: "stret" }]
+  with_tool(() => {
+    expect refusal(json.encode(street))
+      == "aiming: layout.json: \"pole_rows[1].type\": stret isn't in types\n"
   })
 }
 
