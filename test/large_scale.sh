@@ -1,19 +1,10 @@
 #!/bin/sh
 # Saves a map at a scale of 1,001, and compares the corners of each square with the map at scale 1.
 set -eu
+. "$(dirname "$0")/lane.sh"
 
-cat > lane.json <<'JSON'
-{
-  "road": {"carriageway_width": 6, "lane_widths": [6], "length": 20},
-  "class": {
-    "name": "Lane", "max_spacing": 3, "average": 0, "minimum": 0,
-    "overall_uniformity": 0, "lengthwise_uniformity": 0
-  },
-  "maintenance_factor": 0.8,
-  "luminaires": [{"type": "globe", "x": 0, "y": 0, "height": 4}],
-  "types": {"globe": {"c_angles": [0], "gamma_angles": [0, 90], "candela": [[2500, 2500]]}}
-}
-JSON
+write_lane width=6 length=20 candela=2500 \
+  lights='"luminaires": [{"type": "globe", "x": 0, "y": 0, "height": 4}]'
 
 "$PROGRAM" lane.json --out small.ppm --scale 1 --no-legend > report
 "$PROGRAM" lane.json --out large.ppm --scale 1001 --no-legend > report

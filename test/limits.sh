@@ -1,25 +1,10 @@
 #!/bin/sh
 # Runs jobs through the built program that are over the limits, and then the largest that isn't.
 set -eu
+. "$(dirname "$0")/lane.sh"
 
 # If a job isn't refused, this stops it from filling the disk.
 ulimit -f 2000
-
-# Writes a layout with one lane, given its length and its spacing.
-write_layout() {
-  cat > lane.json <<JSON
-{
-  "road": {"carriageway_width": 3.5, "lane_widths": [3.5], "length": $1},
-  "class": {
-    "name": "Lane", "max_spacing": $2, "average": 0, "minimum": 0,
-    "overall_uniformity": 0, "lengthwise_uniformity": 0
-  },
-  "maintenance_factor": 0.8,
-  "luminaires": [{"type": "globe", "x": 0.5, "y": 1.5, "height": 10}],
-  "types": {"globe": {"c_angles": [0], "gamma_angles": [0, 90], "candela": [[1000, 1000]]}}
-}
-JSON
-}
 
 # Runs it at a scale, and expects a refusal that has this number.
 expect_refusal() {
@@ -34,18 +19,18 @@ expect_refusal() {
   test "$(cat lane.ppm)" = older
 }
 
-write_layout 216 1.5
+write_lane width=3.5 length=216 max_spacing=1.5
 expect_refusal 3200 760
 
-write_layout 1000000 0.3
+write_lane width=3.5 length=1000000 max_spacing=0.3
 expect_refusal 1 10000002
 
-write_layout 1000000 0.001
+write_lane width=3.5 length=1000000 max_spacing=0.001
 expect_refusal 1 3000000000
 
 # This has 9,999,999 points and 249,999,975 pixels, so the legend and the margin take it over the
 # limit for a map. They don't count.
-write_layout 999999.9 0.3
+write_lane width=3.5 length=999999.9 max_spacing=0.3
 expect_refusal 6 5
 "$PROGRAM" lane.json -o /dev/null --scale 5 > report
 grep -qx 'Grid: 3333333 points along the road, 0.300 m apart, by 3 across' report

@@ -2,19 +2,9 @@
 # Tries each way to aim the image and the report at files, which a simulated machine can't do. A run
 # has to leave both where they were asked for, or else be refused and change nothing.
 set -eu
+. "$(dirname "$0")/lane.sh"
 
-cat > lane.json <<'JSON'
-{
-  "road": {"carriageway_width": 3, "lane_widths": [3], "length": 10},
-  "class": {
-    "name": "Lane", "max_spacing": 3, "average": 0, "minimum": 0,
-    "overall_uniformity": 0, "lengthwise_uniformity": 0
-  },
-  "maintenance_factor": 0.8,
-  "luminaires": [{"type": "globe", "x": 0.5, "y": 1.5, "height": 10}],
-  "types": {"globe": {"c_angles": [0], "gamma_angles": [0, 90], "candela": [[1000, 1000]]}}
-}
-JSON
+write_lane
 
 echo earlier > earlier
 cp earlier earlier_and_report

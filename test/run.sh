@@ -1,6 +1,7 @@
 #!/bin/sh
 # Tests the output and exit codes of the built program, $PROGRAM. It runs in an empty folder.
 set -eu
+. "$(dirname "$0")/lane.sh"
 
 # Runs a command, saves what it prints in the files out and err, and checks its exit code.
 expect_exit() {
@@ -18,18 +19,7 @@ expect_text() {
   grep -qF -- "$2" "$1" || { echo "expected '$2' in $1, but got: $(cat "$1")"; exit 1; }
 }
 
-cat > lane.json <<'JSON'
-{
-  "road": {"carriageway_width": 3, "lane_widths": [3], "length": 10},
-  "class": {
-    "name": "Lane", "max_spacing": 3, "average": 5, "minimum": 3,
-    "overall_uniformity": 0.4, "lengthwise_uniformity": 0.4
-  },
-  "maintenance_factor": 0.8,
-  "luminaires": [{"type": "globe", "x": 0.5, "y": 1.5, "height": 10}],
-  "types": {"globe": {"c_angles": [0], "gamma_angles": [0, 90], "candela": [[1000, 1000]]}}
-}
-JSON
+write_lane average=5 minimum=3 uniformity=0.4
 expect_exit 0 "$PROGRAM" lane.json -o lane.ppm
 expect_text out 'Class Lane: met'
 expect_text lane.ppm P6

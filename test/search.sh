@@ -1,43 +1,35 @@
 #!/bin/sh
 # Runs the most designs, and then the most luminaires in rows, through the built program.
 set -eu
+. "$(dirname "$0")/lane.sh"
 
-# Writes a layout with one staggered row, given its spacing and its tilt. It studies $length metres.
-write_layout() {
-  cat > lane.json <<JSON
-{
-  "road": {"carriageway_width": 3.5, "lane_widths": [3.5], "length": $length},
-  "class": {
-    "name": "Lane", "max_spacing": 3, "average": 0, "minimum": 5,
-    "overall_uniformity": 0, "lengthwise_uniformity": 0
-  },
-  "maintenance_factor": 0.8,
-  "pole_spacing": $1,
-  "pole_rows": [{"type": "globe", "y": 0, "height": 3.5, "tilt": $2, "staggered": true}],
-  "types": {"globe": {"c_angles": [0], "gamma_angles": [0, 90], "candela": [[1000, 1000]]}}
-}
-JSON
+# Writes a lane with one staggered row, given the length to study, the row's spacing and its tilt.
+write_lane_with_row() {
+  row=$(printf '{"type": "globe", "y": 0, "height": 3.5, "tilt": %s, "staggered": true}' "$3")
+  write_lane width=3.5 length="$1" minimum=5 lights="\"pole_spacing\": $2, \"pole_rows\": [$row]"
 }
 
-# Searches, and expects the same report and image from the chosen design when it's run alone.
+# Searches a study of this length with the options that follow it, and expects the same report and
+# image from the chosen design when it's run alone.
 expect_same_alone() {
-  write_layout 20 1
+  study=$1
+  shift
+  write_lane_with_row "$study" 20 1
   "$PROGRAM" lane.json -o searched.ppm "$@" > searched
   choice=$(sed -n 's/^Chosen: spacing \(.*\) m, tilt \(.*\)$/\1 \2/p' searched)
-  write_layout $choice
+  write_lane_with_row "$study" $choice
   "$PROGRAM" lane.json -o alone.ppm > alone
   sed '1,/^$/d' searched | cmp - alone
   cmp searched.ppm alone.ppm
 }
 
-length=60
-expect_same_alone --spacings 10:59.99:0.01 --tilts 5,-5
+expect_same_alone 60 --spacings 10:59.99:0.01 --tilts 5,-5
 grep -q '^Tilt 5: met at 10 to ' searched
 
-length=30
-expect_same_alone --spacings 10:10:1 --tilts "$(seq -s , -4999 5000 | sed 's/[0-9][0-9]*/&e-3/g')"
+tilts=$(seq -s , -4999 5000 | sed 's/[0-9][0-9]*/&e-3/g')
+expect_same_alone 30 --spacings 10:10:1 --tilts "$tilts"
 test "$(grep -c '^Tilt .*: met at 10 m$' searched)" = 10000
 grep -qx 'Chosen: spacing 10 m, tilt 0e-3' searched
 
-expect_same_alone --spacings 0.001:0.001:1 --tilts 0,5
+expect_same_alone 30 --spacings 0.001:0.001:1 --tilts 0,5
 grep -qx 'Luminaires in rows: 100000, spaced 0.001 m' alone
