@@ -93,8 +93,8 @@ test "with equal lanes, the figures match a plain model" (
   }
 }
 
-type Millimetres = Int where 1 <= it <= 6000
-type Widths = List<Millimetres> where 1 <= it.size <= 12
+type LaneMillimetres = Int where 1 <= it <= 6000  // a lane's width, of up to 6 m
+type Widths = List<LaneMillimetres> where 1 <= it.size <= 12
 
 // The model walks across the lanes in steps of a third of a millimetre, and reads the nearest row.
 test "on any road, the average is that of the lanes' surface" (widths: Widths, spare: u16) {

@@ -25,13 +25,13 @@ test "the longest row is counted exactly" {
   expect row_of(1_000_000).luminaire_count(0.001, 1_000_000) == 21_000_000_001
 }
 
-type Millimetres = Int where 1 <= it <= 300
+type FewMillimetres = Int where 1 <= it <= 300  // small, so that the walk below is short
 
 // The model walks along the road half a millimetre at a time.
 test "any row has the poles that a walk along the road finds" (
-  height: Millimetres,
-  spacing: Millimetres,
-  length: Millimetres,
+  height: FewMillimetres,
+  spacing: FewMillimetres,
+  length: FewMillimetres,
   staggered: Bool,
 ) {
   var expected = List<F64>()

@@ -27,8 +27,8 @@ test "lanes that don't fill the carriageway are centred on it" {
   expect road.row_positions() == [1.25, 2.25, 3.25]
 }
 
-type Millimetres = Int where 1 <= it <= 100_000
-type Widths = List<Millimetres> where it.size > 0
+type RoadMillimetres = Int where 1 <= it <= 100_000  // a width or a length of up to 100 m
+type Widths = List<RoadMillimetres> where it.size > 0
 
 fn from_millimetres(count: Int) -> Length { Metres.units(count) }
 
@@ -54,8 +54,8 @@ test "on any road, each lane has a row at 1/6, 3/6 and 5/6 of its width" (
 }
 
 test "on any road, the columns are evenly spaced from end to end, within the limit" (
-  length: Millimetres,
-  limit: Millimetres,
+  length: RoadMillimetres,
+  limit: RoadMillimetres,
 ) {
   positions = column_positions(from_millimetres(length), from_millimetres(limit))
   spacing = F64(length) / F64(1000 * positions.size)
