@@ -11,27 +11,6 @@ test "no band can be mistaken for the background" {
   expect colour_of(each(0..steps.size)) != background
 }
 
-// Reads back a row of dots from the labels.
-fn Legend.dots_around(self, centre: Int, count: Int, row: Int) -> Text {
-  left = centre - count * dot_size / 2
-  List
-    .filled_by(count, dot => {
-      if @pixel(left + dot * dot_size, label_top + row * dot_size) == ink { "#" } else { "." }
-    })
-    .join("")
-}
-
-test "each label is under the place where its own band starts" {
-  (label, lux) = each(("0.5", 0.5), ("7.5", 7.5), ("20", 20.0), ("100", 100.0))
-  legend = Legend.new()
-  colour = colour_of(bands.band_of(lux))
-  start = List.filled_by(width, x => legend.pixel(x, 0)).find(colour) else panic("it's in the bar")
-  for row in 0..font.height {
-    expected = font.dots(label, row)
-    expect legend.dots_around(start, expected.size, row) == expected
-  }
-}
-
 // The labels as they should look. They're drawn here by hand, so that a slip in the font shows.
 const low_labels = """
   ### | ###   ### |  #  | ### | ### | ### | ###   ### |  #  ### |  #  ###

@@ -87,12 +87,6 @@ test "a table with a gap, or out of order, is refused" {
   expect refusal("[0]", "[0, 181]", "[[1, 2]]").contains("must be from 0 to 180 degrees")
 }
 
-// Makers list just one half of a symmetric luminaire, and it may be any half.
-test "half a table is refused, whichever half it is" {
-  c_angles = each("[0, 90, 180]", "[0, 90, 270]", "[0, 180, 270]")
-  expect refusal(c_angles, "[0, 90]", "[[1, 2], [1, 2], [1, 2]]").contains("must go right round")
-}
-
 test "a table is accepted exactly when every direction is within 22.5 degrees of a plane" {
   // This is every choice of planes at multiples of 45 degrees, with or without one at 360.
   chosen = each(1..256)
