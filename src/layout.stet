@@ -1,6 +1,6 @@
 // The layout file, which holds all that's known about one road and its lighting.
 import json { Json }
-import system
+import ./layout_error { LayoutError, MissingField }
 import ./luminaire { Aimed, Luminaire }
 import ./photometry { IntensityTable }
 import ./pole_row { PoleRow }
@@ -78,54 +78,6 @@ pub fn Layout.aim_all(self) -> List<Aimed> {
   listed + pole_row.aim_rows(@rows(), spacing, @study_length())
 }
 
-pub table MissingField | message: LogLine {
-  length               | "\"road.length\": is needed"
-  luminaires           | "\"luminaires\": is needed"
-  pole_rows            | "\"pole_rows\": is needed with pole_spacing"
-  pole_spacing         | "\"pole_spacing\": is needed with pole_rows"
-}
-
-pub MissingField is Shown {
-  fn text(self) -> LogLine { @message }
-}
-
-pub data UnknownType { list: LogLine, index: Int, name: Text }
-
-pub UnknownType is Shown {
-  fn text(self) -> LogLine { "\"{@list}[{@index}].type\": {@name} isn't in types" }
-}
-
-pub data BadTable { type_name: Text, error: json.Error }
-
-// The reader's own message is worded for a log, and has a star in place of the type's name.
-pub BadTable is Shown {
-  fn text(self) -> LogLine {
-    system.unquoted_line("{@error}".replace_first("types.*", "types.{@type_name}"))
-  }
-}
-
-pub data BadRow { error: json.Error }
-
-// The reader's message for a log leaves out the name of a field that a row doesn't have, such as x.
-pub BadRow is Shown {
-  fn text(self) -> LogLine { system.unquoted_line(@error.public_message()) }
-}
-
-// Returns the type whose table an error is in. The error's own path won't do, since it cuts a long
-// name short. So this closes the JSON at the value that was refused, and takes the last type.
-fn type_at_fault(source: [u8], error: json.Error) -> Text? {
-  if not error.logged_path().starts_with("types.*") { return none }
-
-  before = try source[..try error.offset].utf8()
-  closed = try json.complete_partial(before.trim_prefix("\u{feff}") + "null ")
-  {
-    doc = json.parse_with(closed, json.Options { allow_duplicates: true })
-    doc.at("types").entries().last()?.name
-  } catch _ {
-    none
-  }
-}
-
 pub fn Layout.parse(source: [u8]) -> Layout {
   claim if succeeds {
     every each in result.listed() { result.types.has(each.type_name) }
@@ -142,30 +94,31 @@ pub fn Layout.parse(source: [u8]) -> Layout {
 
   // This is strict, so that a misspelled "tilt" isn't taken for no tilt.
   layout = json.decode_strict<Layout>(source, accepts_non_finite: false) catch error {
-    if type_at_fault(source, error) is some(type_name) { fail BadTable { type_name, error } }
-    if error.path.starts_with("pole_rows[") { fail BadRow { error } }
-    fail error
+    fail LayoutError.from_json(error, source)
   }
 
-  if layout.pole_rows is none {
-    if layout.pole_spacing is not none { fail MissingField.pole_rows }
-    if layout.road.length is none { fail MissingField.length }
-    if layout.luminaires is none { fail MissingField.luminaires }
-  } else if layout.pole_spacing is none {
-    fail MissingField.pole_spacing
-  }
-
-  for index, each in layout.listed() {
-    if not layout.types.has(each.type_name) {
-      fail UnknownType { list: "luminaires", index, name: each.type_name }
-    }
-  }
-
-  for index, row in layout.rows() {
-    if not layout.types.has(row.type_name) {
-      fail UnknownType { list: "pole_rows", index, name: row.type_name }
-    }
-  }
-
+  if layout.missing_field() is some(field) { fail LayoutError.missing(field) }
+  layout.check_types("luminaires", layout.listed().map(each => each.type_name[..]))
+  layout.check_types("pole_rows", layout.rows().map(row => row.type_name[..]))
   layout
+}
+
+fn Layout.missing_field(self) -> MissingField? {
+  if @pole_rows is not none {
+    return if @pole_spacing is none { :pole_spacing } else { none }
+  }
+
+  if @pole_spacing is not none { return :pole_rows }
+
+  // With no rows, nothing else gives the study a length or the road any light.
+  if @road.length is none { return :length }
+  if @luminaires is none { return :luminaires }
+  none
+}
+
+// Fails at the first item of the list whose type has no table.
+fn Layout.check_types(self, list: LogLine, names: [Str]) {
+  for index, name in names {
+    if not @types.has(name) { fail LayoutError.unknown_type(list, index, name) }
+  }
 }
