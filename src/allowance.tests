@@ -2,7 +2,8 @@ import ./assessment { Figures }
 import ./bands
 import ./grid { Grid }
 import ./heat_map { HeatMap }
-import ./layout { Layout, LuxTarget }
+import ./layout { Layout, LuxTarget, Poles }
+import ./layout_file
 import ./luminaire { Luminaire }
 import ./photometry { IntensityTable }
 import ./pole_row { PoleRow }
@@ -48,13 +49,13 @@ fn lane_to_scale(unit: Unit, factor: Percent, candela: F64, tilt: Lean) -> Layou
     candela: [[candela, candela]],
   }
 
-  var lane = Layout.parse(exact_tie)
+  var lane = layout_file.parse(exact_tie)
   lane.road = Road { carriageway_width: size * 24, lane_widths: [size * 24], length: size * 10 }
   lane.class.max_spacing = size
   lane.maintenance_factor = F64.from_decimal(factor, -2)
   lane.types = Frozen.of(Map.of_pairs([("even", lamp)]))
   (x, y) = (F64(size) / 2.0, F64(size * 12))
-  lane.luminaires = [Luminaire { type_name: "even", x, y, height: size * 12, tilt: F64(tilt) }]
+  lane.listed = [Luminaire { type_name: "even", x, y, height: size * 12, tilt: F64(tilt) }]
   lane
 }
 
@@ -71,8 +72,11 @@ test "a layout that's built to be on its targets meets them, in a search too" (
   lane.class.lengthwise_uniformity = 0.512
 
   // This row faces the sky, so it gives the search something to try and adds no light.
-  lane.pole_rows = [PoleRow { type_name: "even", y: 0.0, height: 1, tilt: 180.0 }]
-  lane.pole_spacing = 1
+  lane.poles = Poles {
+    rows: [PoleRow { type_name: "even", y: 0.0, height: 1, tilt: 180.0 }],
+    spacing: 1,
+  }
+
   trial = Search.of(lane, none, none) else panic("it has a row")
   expect trial.run(lane).passing.size == 1
 

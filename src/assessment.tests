@@ -1,5 +1,6 @@
 import random
 import ./layout { Layout }
+import ./layout_file
 import ./luminaire { Lux }
 import ./road { Length, Metres, Road }
 import ./samples { one_lamp }
@@ -104,7 +105,7 @@ test "on any road, the average is that of the lanes' surface" (widths: Widths, s
     length: 10,
   }
 
-  grid = Grid.compute(Layout { ..Layout.parse(one_lamp), road: street })
+  grid = Grid.compute(Layout { ..layout_file.parse(one_lamp), road: street })
   var readings = List<F64>()
   for lane, width in widths {
     for step in 0..3 * width {

@@ -59,7 +59,7 @@ fn compute_row(layout: Layout, luminaires: [Aimed], xs: [F64], y: F64) -> List<L
       identical(F64(row[at]), luminaires[..index].sum(done => share(layout, done, x, y)))
     }
 
-    intensities = layout.types.get(each.type_name) else panic("Layout.parse checks each type")
+    intensities = layout.types.get(each.type_name) else panic("parsing checks each type")
     spec earlier = row
     for column, x in xs {
       invariant every at in 0..column { share(layout, each, xs[at], y) returns _ }

@@ -1,4 +1,6 @@
 import math { pi }
+import ./layout { Poles }
+import ./layout_file
 import ./luminaire { Luminaire }
 import ./photometry { IntensityTable }
 import ./pole_row { PoleRow }
@@ -6,20 +8,20 @@ import ./road { Road }
 import ./samples { high_street_rows, one_lamp }
 
 test "the point under a lamp gets its intensity over the height squared, less maintenance" {
-  grid = Grid.compute(Layout.parse(one_lamp))
+  grid = Grid.compute(layout_file.parse(one_lamp))
   expect (grid.rows.size, grid.column_count()) == (3, 10)
   expect grid.rows[1][0] == 8.0
 }
 
 test "a road with no luminaires is dark" {
-  grid = Grid.compute(Layout { ..Layout.parse(one_lamp), luminaires: [] })
+  grid = Grid.compute(Layout { ..layout_file.parse(one_lamp), listed: [] })
   expect grid.rows.all(row => row.all(lux => lux == 0.0))
 }
 
 test "a thousand luminaires all count, however far away they are" {
   distance = each(0.0, 300.0, 999_000.0)
   far = Luminaire { type_name: "globe", x: 0.5 - distance, y: 1.5, height: 10 }
-  grid = Grid.compute(Layout { ..Layout.parse(one_lamp), luminaires: List.filled(1000, far) })
+  grid = Grid.compute(Layout { ..layout_file.parse(one_lamp), listed: List.filled(1000, far) })
   expected = 1000.0 * 0.8 * 1000.0 * 10.0 / (distance * distance + 100.0).pow(1.5)
   expect (grid.rows[1][0] - expected).abs() <= 1e-12 * expected
 }
@@ -77,10 +79,10 @@ fn model_lux(pole: Pole, x: F64, y: F64) -> F64 {
 
 test "every point matches a plain model" (poles: List<Pole>) {
   layout = Layout {
-    ..Layout.parse(one_lamp),
+    ..layout_file.parse(one_lamp),
     road: Road { carriageway_width: 10, lane_widths: [3, 6], length: 33 },
     types: Frozen.of(Map.of(Kind.all, kind => (Text(kind.name), table_for(kind)))),
-    luminaires: poles.map(pole => Luminaire {
+    listed: poles.map(pole => Luminaire {
       type_name: pole.kind.name,
       x: F64(pole.x),
       y: F64(pole.y),
@@ -108,11 +110,10 @@ test "rows give the same light as their luminaires listed one by one" (
 ) {
   if poles.is_empty() { return }
 
-  var in_rows = Layout.parse(high_street_rows)
+  var in_rows = layout_file.parse(high_street_rows)
   in_rows.road = Road { carriageway_width: 6, lane_widths: [6], length: 15 }
-  in_rows.luminaires = [Luminaire { type_name: "street", x: 3.0, y: 1.0, height: 6 }]
-  in_rows.pole_spacing = road.Metres(spacing)
-  in_rows.pole_rows = poles.map(((pole, staggered)) => PoleRow {
+  in_rows.listed = [Luminaire { type_name: "street", x: 3.0, y: 1.0, height: 6 }]
+  rows = poles.map(((pole, staggered)) => PoleRow {
     type_name: "street",
     y: F64(pole.y),
     height: road.Metres(pole.height),
@@ -121,8 +122,10 @@ test "rows give the same light as their luminaires listed one by one" (
     staggered,
   })
 
-  var listed = copy in_rows.listed()
-  for PoleRow { type_name, y, height, tilt, rotation, staggered } in in_rows.rows() {
+  in_rows.poles = Poles { rows, spacing: road.Metres(spacing) }
+
+  var listed = copy in_rows.listed
+  for PoleRow { type_name, y, height, tilt, rotation, staggered } in rows {
     for multiple in -40..40 {
       x = (F64(multiple) + if staggered { 0.5 } else { 0.0 }) * F64(spacing)
       if -10.0 * F64(height) <= x <= 15.0 + 10.0 * F64(height) {
@@ -132,15 +135,14 @@ test "rows give the same light as their luminaires listed one by one" (
   }
 
   expect in_rows.luminaires_in_rows() == listed.size - 1
-  expect Grid.compute(in_rows)
-    == Grid.compute(Layout { ..in_rows, luminaires: listed, pole_rows: none, pole_spacing: none })
+  expect Grid.compute(in_rows) == Grid.compute(Layout { ..in_rows, listed, poles: none })
 }
 
 test "a row lights the road from beyond the range of a listed luminaire's x" {
-  var tall = Layout.parse(one_lamp)
-  tall.luminaires = none
-  tall.pole_rows = [PoleRow { type_name: "globe", y: 1.5, height: 1_000_000 }]
-  tall.pole_spacing = 1_000_000
+  var tall = layout_file.parse(one_lamp)
+  tall.listed = []
+  row = PoleRow { type_name: "globe", y: 1.5, height: 1_000_000 }
+  tall.poles = Poles { rows: [row], spacing: 1_000_000 }
   distances = List.filled_by(21, pole => (F64(pole - 10) * 1e6 - 0.5).hypot(1e6))
   expected = distances.sum(distance => 0.8 * 1000.0 * 1e6 / distance.powi(3))
   expect (Grid.compute(tall).rows[1][0] - expected).abs() <= 1e-12 * expected

@@ -1,10 +1,12 @@
+import ./layout { Poles }
+import ./layout_file
 import ./pole_row { PoleRow }
 import ./road { Metres, Road }
 import ./samples { high_street_rows, one_lamp, search_of }
 
 // Returns a layout with points a millimetre apart.
 fn layout_of(lanes: Int, columns: Int) -> Layout {
-  var sample = Layout.parse(one_lamp)
+  var sample = layout_file.parse(one_lamp)
   sample.road = Road {
     carriageway_width: 1_000_000,
     lane_widths: List.filled(lanes, 1),
@@ -31,10 +33,9 @@ test "a grid of any size is counted exactly, and comes before the map" {
 // Returns a layout with two rows of poles a millimetre apart. The first has one more than the
 // other, which has 20,000 beyond the ends of the study.
 fn two_rows(length: Metres) -> Layout {
-  var sample = Layout.parse(one_lamp)
+  var sample = layout_file.parse(one_lamp)
   row = PoleRow { type_name: "globe", y: 0.0, height: 1 }
-  sample.pole_rows = [row, PoleRow { ..row, staggered: true }]
-  sample.pole_spacing = 0.001
+  sample.poles = Poles { rows: [row, PoleRow { ..row, staggered: true }], spacing: 0.001 }
   sample.road.length = length
   sample
 }
@@ -43,7 +44,7 @@ test "rows may have 100,000 luminaires in all, not counting those that are liste
   expect check(two_rows(30), AskedScale { pixels: 1 }) fails :rows(100_001)
 
   var sample = two_rows(30)
-  sample.pole_rows = List.filled(2, sample.rows()[1])
+  sample.poles = Poles { rows: List.filled(2, sample.rows()[1]), spacing: 0.001 }
   expect sample.luminaires_in_rows() == 100_000
   expect check(sample, AskedScale { pixels: 1 }) == 1
 }
@@ -63,7 +64,7 @@ fn check_street(
   scale: Size = 1,
   max_spacing: road.Length = 1.5,
 ) -> Scale {
-  var street = Layout.parse(high_street_rows)
+  var street = layout_file.parse(high_street_rows)
   street.class.max_spacing = max_spacing
   check_search(street, search_of(spacings, tilts), AskedScale { pixels: scale })
 }
@@ -82,7 +83,8 @@ test "a search is refused for its largest count, and not its first that's too la
 }
 
 test "the layout's own spacing isn't checked unless it's tried" {
-  var crowded = Layout { ..Layout.parse(high_street_rows), pole_spacing: 0.001 }
+  var crowded = layout_file.parse(high_street_rows)
+  crowded.poles = Poles { rows: copy crowded.rows(), spacing: 0.001 }
   crowded.road.length = 72
   expect check_search(crowded, search_of("30:40:5", ""), AskedScale { pixels: 32 }) == 32
 }

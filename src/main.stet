@@ -6,6 +6,7 @@ import ./assessment { Figures }
 import ./grid { Grid }
 import ./heat_map { HeatMap, Scale }
 import ./layout { Layout }
+import ./layout_file
 import ./legend { Legend }
 import ./limits { AskedScale }
 import ./picture { Picture }
@@ -38,15 +39,14 @@ type Failure = bad_input(Text) | write_failed(Text)
 fn read_layout(file: cli.File) -> Layout {
   claim if succeeds {
     any io.read(path, _) returned source {
-      path == file.path()
-        and any Layout.parse(parsed) returned layout {
-          parsed == source and identical(layout, result)
-        }
+      path == file.path() and any layout_file.parse(parsed) returned layout {
+        parsed == source and identical(layout, result)
+      }
     }
   }
 
   source = io.read(file.path()) catch e { fail Failure.bad_input("{e}") }
-  Layout.parse(source) catch e { fail Failure.bad_input("{file.text()}: {e}") }
+  layout_file.parse(source) catch e { fail Failure.bad_input("{file.text()}: {e}") }
 }
 
 // Whether standard output is redirected to this file. A device such as /dev/null can take both.
@@ -197,13 +197,13 @@ fn run(options: Options) -> Bool {
   // A search of spacings never judges one, or chooses one, on less road than that.
   claim before Grid.compute(design) {
     if options.spacings is not none {
-      design.pole_spacing is some(spacing) and spacing <= design.study_length()
+      design.poles is some(poles) and poles.spacing <= design.study_length()
     }
   }
 
   // It only lets one spacing stand for the whole road if all of the light repeats with the poles.
   claim before Grid.compute(design) {
-    if options.spacings is not none and design.road.length is none { design.listed().size == 0 }
+    if options.spacings is not none and design.road.length is none { design.listed.size == 0 }
   }
 
   // There's no report without an image.

@@ -64,8 +64,10 @@ fn describe_grid(layout: Layout, grid: Grid) -> List<Text> {
   columns = grid.column_count()
   spacing = (F64(layout.study_length()) / F64(columns)).to_fixed(3)
   var lines = List<Text>()
-  if layout.pole_spacing is some(pole_spacing) {
-    lines.push("Luminaires in rows: {layout.luminaires_in_rows()}, spaced {metres(pole_spacing)} m")
+  if layout.poles is some(poles) {
+    lines.push(
+      "Luminaires in rows: {layout.luminaires_in_rows()}, spaced {metres(poles.spacing)} m"
+    )
   }
 
   lines.push("Grid: {columns} points along the road, {spacing} m apart, by {grid.rows.size} across")
@@ -75,8 +77,8 @@ fn describe_grid(layout: Layout, grid: Grid) -> List<Text> {
     lines.push("Not studied: {strip} m at each edge, which is in no lane")
   }
 
-  if layout.pole_spacing is some(pole_spacing)
-      and Length.of(pole_spacing - layout.study_length()) is some(left_out) {
+  if layout.poles is some(poles)
+      and Length.of(poles.spacing - layout.study_length()) is some(left_out) {
     lines.push("Not studied: {metres(left_out)} m of each pole spacing")
   }
 

@@ -1,11 +1,12 @@
 import ./assessment { Measure }
 import ./layout { LuxTarget }
+import ./layout_file
 import ./luminaire { Lux }
 import ./road { Lanes, Metres }
 import ./samples { high_street_rows, one_lamp }
 
 fn report_on(source: Str) -> Text {
-  sample = Layout.parse(source)
+  sample = layout_file.parse(source)
   points = Grid.compute(sample)
   text(sample, points, Figures.of(points))
 }
@@ -80,7 +81,7 @@ test "each line has its own figure and verdict, and the class needs all four" {
     (0.699, "Lengthwise uniformity    0.69       0.70     NOT MET"),
   )
 
-  var sample = Layout.parse(one_lamp)
+  var sample = layout_file.parse(one_lamp)
   sample.class.lengthwise_uniformity = 0.7
   figures = Figures { average, minimum, overall_uniformity, lengthwise_uniformity }
   rows = [average_line, minimum_line, overall_line, lengthwise_line].join("\n")
@@ -104,7 +105,7 @@ test "what a study leaves out of each pole spacing is pointed out, to the millim
     (Metres(48.001), ""),
   )
 
-  var street = Layout.parse(high_street_rows)
+  var street = layout_file.parse(high_street_rows)
   street.road.length = Length(length)
   expect describe_grid(street, Grid.compute(street))[2..]
     == if left_out == "" { [] } else { ["Not studied: {left_out} m of each pole spacing"] }
@@ -120,7 +121,7 @@ test "a damaged layout is refused or assessed, and never panics" (position: u16,
   var source = copy one_lamp.bytes
   index = Int(position) % source.size
   if new_byte is some(byte) { source[index] = byte } else { source.truncate(index) }
-  damaged = Layout.parse(source) catch _ { return }
+  damaged = layout_file.parse(source) catch _ { return }
   points = Grid.compute(damaged)
   expect text(damaged, points, Figures.of(points)).starts_with("Grid: ")
 }

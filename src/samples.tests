@@ -1,5 +1,5 @@
 // Samples that the tests of several modules share.
-import ./layout { Layout }
+import ./layout_file
 import ./luminaire { Lux }
 import ./search { Search }
 import ./trials { Spacings, Tilts }
@@ -40,7 +40,7 @@ pub const high_street_half: [u8] = embed "../examples/high-street-half.json"
 
 // Returns a search of the street in rows. An option that's "" is left out.
 pub fn search_of(spacings: Str, tilts: Str) -> Search {
-  street = Layout.parse(high_street_rows)
+  street = layout_file.parse(high_street_rows)
   Search.of(street, Spacings.read(spacings), Tilts.read(tilts)) else panic("it has rows")
 }
 

@@ -1,7 +1,7 @@
 // The search for the widest spacing of the poles that meets the class.
 import ./assessment { Figures }
 import ./grid { Grid }
-import ./layout { Layout }
+import ./layout { Layout, Poles }
 import ./pole_row { PoleRow }
 import ./road { Length, metres }
 import ./trials { Spacings, Tilts, TypedTilt }
@@ -11,18 +11,20 @@ pub data Design { spacing: Length, tilt: TypedTilt? }
 
 pub fn Design.written_into(self, layout: Layout) -> Layout {
   // Only the spacing and the rows' tilts change, so listed luminaires never move or tilt.
-  claim identical(result, Layout { ..layout, pole_spacing: @spacing, pole_rows: result.pole_rows })
+  claim identical(result, Layout { ..layout, poles: result.poles })
+  claim if layout.poles is not none { result.poles?.spacing == @spacing }
   claim result.rows().size == layout.rows().size
   claim every index, row in layout.rows() {
     identical(result.rows()[index], PoleRow { ..row, tilt: @tilt?.degrees else row.tilt })
   }
 
-  var written = Layout { ..layout, pole_spacing: @spacing }
-  if @tilt is some(tilt) and layout.pole_rows is some(rows) {
-    written.pole_rows = rows.map(row => PoleRow { ..row, tilt: tilt.degrees })
-  }
+  poles = layout.poles else return layout
+  rows = poles.rows.map(row => PoleRow {
+    ..row,
+    tilt: if @tilt is some(tilt) { tilt.degrees } else { row.tilt },
+  })
 
-  written
+  Layout { ..layout, poles: Poles { rows, spacing: @spacing } }
 }
 
 pub fn Design.meets_class(self, layout: Layout) -> Bool {
@@ -39,12 +41,12 @@ pub data Search { spacings: Spacings, tilts: List<TypedTilt?> } where tilts.size
 
 // Takes from the layout what the options leave out. Returns none if the layout has no rows.
 pub fn Search.of(layout: Layout, spacings: Spacings?, tilts: Tilts?) -> Search? {
-  claim (result is none) == (layout.pole_spacing is none)
+  claim (result is none) == (layout.poles is none)
   claim if result is some(search) {
     match spacings {
       some(given) => search.spacings == given
       none =>
-        search.spacings.from == search.spacings.to and layout.pole_spacing == search.spacings.from
+        search.spacings.from == search.spacings.to and layout.poles?.spacing == search.spacings.from
     }
   }
 
@@ -56,7 +58,7 @@ pub fn Search.of(layout: Layout, spacings: Spacings?, tilts: Tilts?) -> Search? 
     }
   }
 
-  own = try layout.pole_spacing
+  own = try layout.poles?.spacing
   Search {
     spacings: spacings else Spacings { from: own, to: own, step: own },
     tilts: if tilts is some(given) { given.list.map(tilt => some(tilt)) } else { [none] },
@@ -79,7 +81,7 @@ pub UnfitStudy is Shown {
 pub fn check_study(layout: Layout, spacings: Spacings) {
   match layout.road.length {
     some(length) => if length < spacings.widest() { fail UnfitStudy.too_short(spacings.widest()) }
-    none => if not layout.listed().is_empty() { fail UnfitStudy.does_not_repeat }
+    none => if not layout.listed.is_empty() { fail UnfitStudy.does_not_repeat }
   }
 }
 
@@ -87,7 +89,7 @@ pub fn check_study(layout: Layout, spacings: Spacings) {
 pub proof fn a_fit_study_is_accepted(layout: Layout, spacings: Spacings) {
   require match layout.road.length {
     some(length) => every spacing in spacings.list() { spacing <= length }
-    none => layout.listed().size == 0
+    none => layout.listed.size == 0
   }
 
   claim check_study(layout, spacings) returns _

@@ -1,4 +1,5 @@
 import random
+import ./layout_file
 import ./luminaire { Luminaire }
 import ./road { Metres }
 import ./samples { high_street_rows, one_lamp, search_of }
@@ -8,28 +9,30 @@ fn design(spacing: Length, degrees: luminaire.Tilt) -> Design {
 }
 
 test "a design sets the spacing and tilts every row, and leaves listed luminaires alone" {
-  var street = Layout.parse(high_street_rows)
+  var street = layout_file.parse(high_street_rows)
   street.road.length = 72
-  street.luminaires = [Luminaire { type_name: "street", x: 10.0, y: -6.0, height: 9, tilt: 20.0 }]
+  street.listed = [Luminaire { type_name: "street", x: 10.0, y: -6.0, height: 9, tilt: 20.0 }]
   [near, far] = street.rows() else panic("it has two rows")
   expect Design { spacing: 30, tilt: none }.written_into(street)
-    == Layout { ..street, pole_spacing: 30 }
+    == Layout { ..street, poles: Poles { rows: [near, far], spacing: 30 } }
   expect design(30, -2.5).written_into(street) == Layout {
     ..street,
-    pole_spacing: 30,
-    pole_rows: [PoleRow { ..near, tilt: -2.5 }, PoleRow { ..far, tilt: -2.5 }],
+    poles: Poles {
+      rows: [PoleRow { ..near, tilt: -2.5 }, PoleRow { ..far, tilt: -2.5 }],
+      spacing: 30,
+    },
   }
 }
 
 test "a search needs rows, and takes from the layout what it isn't given" {
-  expect Search.of(Layout.parse(one_lamp), Spacings.read("1:2:1"), Tilts.read("0")) is none
+  expect Search.of(layout_file.parse(one_lamp), Spacings.read("1:2:1"), Tilts.read("0")) is none
   expect search_of("", "5,0").designs() == [design(48, 5.0), design(48, 0.0)]
   expect search_of("20:35:10", "").designs()
     == [Design { spacing: 20, tilt: none }, Design { spacing: 30, tilt: none }]
 }
 
 test "a spacing is found beyond one that fails" {
-  var street = Layout.parse(high_street_rows)
+  var street = layout_file.parse(high_street_rows)
   street.class.overall_uniformity = 0.475
   street.class.lengthwise_uniformity = 0.0
   expect search_of("48:56:2", "0,-5").run(street) == Outcome {

@@ -1,8 +1,9 @@
 // Helpers that the tests of the whole command share.
 import server/scenarios { CommandResult, read_file, read_file_bytes, run_command, write_file }
 import ../bands { Colour }
-import ../layout { Layout }
+import ../layout_file { LayoutFile }
 import ../luminaire { Coordinate, Luminaire, Tilt }
+import ../pole_row { PoleRow }
 import ../samples { high_street, high_street_half }
 
 // Runs the command on a layout file with this text.
@@ -44,15 +45,23 @@ pub fn Image.swatches(self, y: Int) -> List<Colour> {
   colours[1..colours.size - 1]
 }
 
+pub fn rows_of(street: LayoutFile) -> [PoleRow] {
+  street.pole_rows else panic("this layout has rows")
+}
+
 // The example, with all of its poles in one line.
-pub fn single_row(y: Coordinate, tilt: Tilt) -> Layout {
-  var street = Layout.parse(high_street)
-  street.luminaires = street.listed().map(each => Luminaire { ..each, y, tilt, rotation: 0.0 })
+pub fn single_row(y: Coordinate, tilt: Tilt) -> LayoutFile {
+  var street = layout_file.decode(high_street)
+  listed = street.luminaires else panic("the example lists them")
+  street.luminaires = listed.map(each => Luminaire { ..each, y, tilt, rotation: 0.0 })
   street
 }
 
 // The example with half a table, and with two luminaires listed beside its rows.
-pub fn with_two_listed() -> Layout {
+pub fn with_two_listed() -> LayoutFile {
   first = Luminaire { type_name: "street", x: 14.0, y: 5.25, height: 7 }
-  Layout { ..Layout.parse(high_street_half), luminaires: [first, Luminaire { ..first, x: 42.0 }] }
+  LayoutFile {
+    ..layout_file.decode(high_street_half),
+    luminaires: [first, Luminaire { ..first, x: 42.0 }],
+  }
 }

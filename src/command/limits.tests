@@ -1,14 +1,15 @@
 // The limits on a job's size, as the real main applies them.
 import json
 import server/scenarios
-import ../layout { Layout }
+import ../layout_file
+import ../luminaire { Luminaire }
 import ../main { with_tool }
 import ../road { Length, Road }
 import ../samples { high_street, high_street_half, high_street_rows }
-import ./helpers { refusal, with_two_listed }
+import ./helpers { refusal }
 
 fn thousand_kilometres(max_spacing: Length) -> Text {
-  var street = Layout.parse(high_street)
+  var street = layout_file.decode(high_street)
   street.road = Road { carriageway_width: 3.5, lane_widths: [3.5], length: 1_000_000 }
   street.class.max_spacing = max_spacing
   json.encode(street)
@@ -48,7 +49,7 @@ test "the default scale is refused too, and never lowered" with scenarios {
 test "rows with too many luminaires are refused with their number" with scenarios {
   (source, spacing, count) =
     each((high_street_rows, Length(0.001), 424_001), (high_street_half, Length(0.004), 106_001))
-  var street = Layout.parse(source)
+  var street = layout_file.decode(source)
   street.road.length = 72
   street.pole_spacing = spacing
   with_tool(() => {
@@ -58,7 +59,7 @@ test "rows with too many luminaires are refused with their number" with scenario
 }
 
 test "a short study is refused before the limits on size" with scenarios {
-  var street = Layout.parse(high_street_rows)
+  var street = layout_file.decode(high_street_rows)
   street.road.length = 72
   options = each("0.001:1000000:0.001", "1000000:1000000:1 --scale 9999")
   with_tool(() => {
@@ -68,7 +69,8 @@ test "a short study is refused before the limits on size" with scenarios {
 }
 
 test "one listed luminaire is enough, and is refused before the limits on size" with scenarios {
-  street = Layout { ..Layout.parse(high_street_half), luminaires: [with_two_listed().listed()[0]] }
+  var street = layout_file.decode(high_street_half)
+  street.luminaires = [Luminaire { type_name: "street", x: 14.0, y: 5.25, height: 7 }]
   options = each("48:48:1", "0.001:1000000:0.001", "30:60:1 --scale 9999")
   with_tool(() => {
     expect refusal(json.encode(street), "--spacings {options}").contains("don't repeat")

@@ -1,13 +1,13 @@
 // The report on one layout, and its exit code, from the real main.
 import json
 import server/scenarios { CommandResult, read_file_bytes }
-import ../layout { Layout }
+import ../layout_file
 import ../luminaire { Luminaire }
 import ../main { with_tool }
 import ../pole_row { PoleRow }
 import ../road { Road }
 import ../samples { exact_tie, high_street_half, high_street_rows, one_lamp }
-import ./helpers { run_on, single_row }
+import ./helpers { rows_of, run_on, single_row }
 
 // The figures come from 0.8 * 1000 * 10 / distance^3 at each point, worked out separately.
 const one_lamp_report = """
@@ -122,7 +122,7 @@ test "a dim cycle lane doesn't drag the average down, and nor does an edge strip
 }
 
 test "rows light the road, and the report counts their luminaires" with scenarios {
-  var street = Layout.parse(high_street_rows)
+  var street = layout_file.decode(high_street_rows)
   street.road.length = 72
   stdout = """
     Luminaires in rows: 8, spaced 48 m
@@ -144,9 +144,12 @@ test "rows light the road, and the report counts their luminaires" with scenario
 
 test "with no length, one spacing is studied, and listed luminaires add their light"
     with scenarios {
-  var street = Layout.parse(high_street_rows)
+  var street = layout_file.decode(high_street_rows)
   street.pole_spacing = 35
-  street.pole_rows = [street.rows()[0], PoleRow { ..street.rows()[1], height: 5.25, tilt: 10.0 }]
+  street.pole_rows = [
+    rows_of(street)[0],
+    PoleRow { ..rows_of(street)[1], height: 5.25, tilt: 10.0 },
+  ]
   street.luminaires = [Luminaire { type_name: "street", x: 20.0, y: -1.0, height: 6 }]
   stdout = """
     Luminaires in rows: 11, spaced 35 m
@@ -167,11 +170,11 @@ test "with no length, one spacing is studied, and listed luminaires add their li
 }
 
 test "a staggered row with no pole in reach leaves the road dark" with scenarios {
-  var street = Layout.parse(high_street_half)
+  var street = layout_file.decode(high_street_half)
   street.road.length = 10
   street.class.minimum = 0.0
   street.pole_spacing = 1000
-  street.pole_rows = [street.rows()[1]]
+  street.pole_rows = [rows_of(street)[1]]
   stdout = """
     Luminaires in rows: 0, spaced 1000 m
     Grid: 10 points along the road, 1.000 m apart, by 9 across
@@ -192,7 +195,7 @@ test "a staggered row with no pole in reach leaves the road dark" with scenarios
 }
 
 test "without --spacings, a short study runs and says what it left out" with scenarios {
-  var street = Layout.parse(high_street_half)
+  var street = layout_file.decode(high_street_half)
   street.road = Road { ..street.road, carriageway_width: 11, length: 12 }
   street.pole_spacing = 60.5
   stdout = """

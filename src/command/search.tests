@@ -1,27 +1,27 @@
 // Searches by --spacings and --tilts, as the real main runs or refuses them.
 import json
 import server/scenarios { CommandResult, read_file_bytes }
-import ../layout { Layout }
+import ../layout_file { LayoutFile }
 import ../luminaire { Luminaire, Tilt }
 import ../main { with_tool }
 import ../pole_row { PoleRow }
 import ../road { Length, Metres, Road }
 import ../samples { high_street_half, high_street_rows, one_lamp }
-import ./helpers { refusal, run_on, with_two_listed }
+import ./helpers { refusal, rows_of, run_on, with_two_listed }
 
 type Decimetres = Int where 1 <= it <= 60
 type TwoHundredths = Int where 1 <= it <= 60
 
-fn rewritten(street: Layout, spacing: Length, tilt: Tilt) -> Layout {
-  Layout {
+fn rewritten(street: LayoutFile, spacing: Length, tilt: Tilt) -> LayoutFile {
+  LayoutFile {
     ..street,
     pole_spacing: spacing,
-    pole_rows: street.rows().map(row => PoleRow { ..row, tilt }),
+    pole_rows: rows_of(street).map(row => PoleRow { ..row, tilt }),
   }
 }
 
 test "a search shows the gaps, and chooses the widest spacing" with scenarios {
-  var street = Layout.parse(high_street_rows)
+  var street = layout_file.decode(high_street_rows)
   street.class.overall_uniformity = 0.475
   street.class.lengthwise_uniformity = 0.0
   stdout = """
@@ -48,9 +48,9 @@ test "a search shows the gaps, and chooses the widest spacing" with scenarios {
 }
 
 test "without --tilts, each row keeps its own" with scenarios {
-  var street = Layout.parse(high_street_rows)
+  var street = layout_file.decode(high_street_rows)
   street.road.length = 72
-  street.pole_rows = [street.rows()[0], PoleRow { ..street.rows()[1], tilt: 15.0 }]
+  street.pole_rows = [rows_of(street)[0], PoleRow { ..rows_of(street)[1], tilt: 15.0 }]
   stdout = """
     Tilt as given: met at 47.7 to 49.5 m
     Chosen: spacing 49.5 m, tilt as given
@@ -73,7 +73,7 @@ test "without --tilts, each row keeps its own" with scenarios {
 }
 
 test "without --spacings, the layout's is tried, and a tie goes to the lower tilt" with scenarios {
-  var street = Layout.parse(high_street_rows)
+  var street = layout_file.decode(high_street_rows)
   street.class.lengthwise_uniformity = 0.28
   street.pole_spacing = 42
   street.luminaires = [Luminaire { type_name: "street", x: 10.0, y: -6.0, height: 9, tilt: 20.0 }]
@@ -102,7 +102,7 @@ test "without --spacings, the layout's is tried, and a tie goes to the lower til
 }
 
 test "--tilts alone searches a short study, and the report says what it left out" with scenarios {
-  var street = Layout.parse(high_street_half)
+  var street = layout_file.decode(high_street_half)
   street.road = Road { ..street.road, carriageway_width: 11, length: 20 }
   street.luminaires = [Luminaire { type_name: "street", x: 10.0, y: -6.0, height: 9, tilt: 20.0 }]
   stdout = """
@@ -132,7 +132,7 @@ test "--tilts alone searches a short study, and the report says what it left out
 }
 
 test "if nothing passes, the narrowest spacing is shown" with scenarios {
-  var street = Layout.parse(high_street_rows)
+  var street = layout_file.decode(high_street_rows)
   street.class.average = 25.0
   stdout = """
     Tilt 10: not met
@@ -165,7 +165,7 @@ test "a search agrees with its designs run alone" (
   uniformity: TwoHundredths,
   has_length: Bool,
 ) with scenarios {
-  var street = Layout.parse(high_street_rows)
+  var street = layout_file.decode(high_street_rows)
   if has_length {
     street.road.length = 72
     street.luminaires = [Luminaire { type_name: "street", x: 10.0, y: -6.0, height: 9, tilt: 20.0 }]
@@ -219,7 +219,7 @@ test "a search of spacings that can't save its image says so" with scenarios {
 }
 
 test "a search of spacings still needs the layout's own pole_spacing" with scenarios {
-  var street = Layout.parse(high_street_half)
+  var street = layout_file.decode(high_street_half)
   street.pole_spacing = none
   with_tool(() => {
     expect refusal(json.encode(street), "--spacings 30:40:5")
@@ -238,7 +238,7 @@ test "a search is refused without rows, or with a wrong option, which is named" 
 }
 
 test "a search is refused if the study is shorter than its widest spacing" with scenarios {
-  var street = Layout.parse(high_street_half)
+  var street = layout_file.decode(high_street_half)
   street.road.length = 12
   with_tool(() => {
     expect refusal(json.encode(street), "--spacings 30:200:1")
@@ -248,7 +248,7 @@ test "a search is refused if the study is shorter than its widest spacing" with 
 
 test "a study has to cover the widest spacing that's tried, and not TO or the layout's own"
     with scenarios {
-  var street = Layout.parse(high_street_half)
+  var street = layout_file.decode(high_street_half)
   street.pole_spacing = 80
   street.road.length = 50.5
   with_tool(() => {
@@ -270,7 +270,7 @@ test "a search of spacings is refused if luminaires are listed and there's no le
 test "an empty list of luminaires counts as none" with scenarios {
   with_tool(() => {
     expect run_on(
-      json.encode(Layout { ..Layout.parse(high_street_half), luminaires: [] }),
+      json.encode(LayoutFile { ..layout_file.decode(high_street_half), luminaires: [] }),
       "-s 1 --spacings 30:200:1",
     ).stdout.contains("\nChosen: spacing 48 m, tilt as given\n")
   })

@@ -1,14 +1,15 @@
 // Whole and mirrored intensity tables, as the real main uses or refuses them.
 import json { Json }
 import server/scenarios { CommandResult }
-import ../layout { Layout, LightingClass }
+import ../layout { LightingClass }
+import ../layout_file { LayoutFile }
 import ../luminaire { Luminaire, Tilt }
 import ../main { with_tool }
 import ../photometry { IntensityTable }
 import ../pole_row { PoleRow }
 import ../road { Road }
 import ../samples { high_street, high_street_half, high_street_rows }
-import ./helpers { read_image, refusal, run_on, single_row, with_two_listed }
+import ./helpers { read_image, refusal, rows_of, run_on, single_row, with_two_listed }
 
 // A table as it's typed in, which needn't be a valid one.
 data Pasted is Json {
@@ -20,7 +21,8 @@ data Pasted is Json {
 
 // Returns the example's table, with just these of its rows.
 fn pasted(c_angles: [Int], rows: [Int]) -> Pasted {
-  whole = Layout.parse(high_street).types.get("street") else panic("the example has this type")
+  whole =
+    layout_file.decode(high_street).types.get("street") else panic("the example has this type")
   Pasted {
     c_angles,
     gamma_angles: whole.gamma_angles.map(gamma => F64(gamma)),
@@ -37,8 +39,8 @@ fn street_half() -> Pasted {
 }
 
 // Returns the layout's text, with this table as its only type.
-fn with_table(street: Layout, intensities: Pasted) -> Text {
-  json.encode(Layout { ..street, types: Frozen.of(Map()) })
+fn with_table(street: LayoutFile, intensities: Pasted) -> Text {
+  json.encode(LayoutFile { ..street, types: Map() })
     .replace(`"types":{}`, "\"types\":\{\"street\":{json.encode(intensities)}}")
 }
 
@@ -56,17 +58,17 @@ fn expect_half_and_whole(options: Str, stdout: Str) {
   expect run_on(high_street_half, "-s 2 {options}", out: "half.ppm") == CommandResult { stdout }
 
   whole = pasted(List.filled_by(12, plane => 30 * plane), [6, 5, 4, 3, 4, 5, 6, 7, 8, 9, 8, 7])
-  source = with_table(Layout.parse(high_street_rows), Pasted { ..whole, mirrored: false })
+  source = with_table(layout_file.decode(high_street_rows), Pasted { ..whole, mirrored: false })
   expect run_on(source, "-s 2 {options}", out: "whole.ppm") == CommandResult { stdout }
   expect read_image("half.ppm") == read_image("whole.ppm")
 }
 
 // Returns a short street with these luminaires. It has the example's whole table as "street".
-fn side_street(lantern: IntensityTable, luminaires: [Luminaire]) -> Layout {
-  example = Layout.parse(high_street)
+fn side_street(lantern: IntensityTable, luminaires: [Luminaire]) -> LayoutFile {
+  example = layout_file.decode(high_street)
   var types: Map<Text, IntensityTable> = Map.of_pairs([("lantern", lantern)])
   types["street"] = example.types.get("street") else panic("the example has this type")
-  Layout {
+  LayoutFile {
     road: Road { carriageway_width: 7, lane_widths: [3.5, 3.5], length: 20 },
     class: LightingClass {
       name: "Side street",
@@ -78,7 +80,7 @@ fn side_street(lantern: IntensityTable, luminaires: [Luminaire]) -> Layout {
     },
     maintenance_factor: 0.9,
     luminaires: some(copy luminaires),
-    types: Frozen.of(types),
+    types,
   }
 }
 
@@ -161,7 +163,7 @@ test "a search with half a table chooses as it does with the whole of it" with s
 }
 
 test "half a table may have just four planes, 45 degrees apart" with scenarios {
-  var street = Layout.parse(high_street_half)
+  var street = layout_file.decode(high_street_half)
   half = street.types.get("street") else panic("the example has this type")
   four_planes = IntensityTable {
     ..half,
@@ -169,7 +171,7 @@ test "half a table may have just four planes, 45 degrees apart" with scenarios {
     candela: [1, 2, 4, 5].map(row => half.candela[row]),
   }
 
-  street.types = Frozen.of(Map.of_pairs([("street", four_planes)]))
+  street.types = Map.of_pairs([("street", four_planes)])
   stdout = """
     Tilt as given: met at 40 to 44 m
     Chosen: spacing 44 m, tilt as given
@@ -214,7 +216,7 @@ test "half a table may be measured between the axes" with scenarios {
 }
 
 test "the mirror tilts and turns with its luminaire, beside a whole table" with scenarios {
-  lantern = Layout.parse(high_street_half).types.get("street") else panic("it has this type")
+  lantern = layout_file.decode(high_street_half).types.get("street") else panic("it has this type")
   street = side_street(lantern, [
     Luminaire { type_name: "lantern", x: -2.0, y: 1.0, height: 8, tilt: 15.0, rotation: -60.0 },
     Luminaire { type_name: "street", x: 18.0, y: 7.5, height: 7, rotation: 180.0 },
@@ -307,8 +309,11 @@ test "a half table with planes missing is refused" with scenarios {
 }
 
 test "a half table of one plane is refused" with scenarios {
-  source =
-    with_table(Layout.parse(high_street_rows), Pasted { ..pasted([150], [5]), mirrored: true })
+  source = with_table(layout_file.decode(high_street_rows), Pasted {
+    ..pasted([150], [5]),
+    mirrored: true,
+  })
+
   with_tool(() => {
     expect refusal(source, each("", "--spacings 30:200:1"))
       .contains(`"types.street": a mirrored table needs more than one plane`)
@@ -325,15 +330,15 @@ test "a table with two intensities straight down is refused" with scenarios {
     candela: List.filled_by(9, cone => square.candela.map(row => row[cone])),
   }
 
-  source = with_table(Layout.parse(high_street_rows), each(mistyped, swapped))
+  source = with_table(layout_file.decode(high_street_rows), each(mistyped, swapped))
   with_tool(() => {
     expect refusal(source).contains(`"types.street": the entries at gamma 0 may differ by at most`)
   })
 }
 
 test "a row whose type has no table is named" with scenarios {
-  var street = Layout.parse(high_street_half)
-  street.pole_rows = [street.rows()[0], PoleRow { ..street.rows()[1], type_name: "stret" }]
+  var street = layout_file.decode(high_street_half)
+  street.pole_rows = [rows_of(street)[0], PoleRow { ..rows_of(street)[1], type_name: "stret" }]
   with_tool(() => {
     expect refusal(json.encode(street))
       == "aiming: layout.json: \"pole_rows[1].type\": stret isn't in types\n"
@@ -342,7 +347,7 @@ test "a row whose type has no table is named" with scenarios {
 
 test "a wrong table is named, even if no luminaire uses it" with scenarios {
   footway = `"footway":{"c_angles":[0],"gamma_angles":[0,45,90],"candela":[[800,-600,0]]}`
-  source = json.encode(Layout.parse(high_street)).trim_suffix("}}") + ",{footway}}}"
+  source = json.encode(layout_file.decode(high_street)).trim_suffix("}}") + ",{footway}}}"
   with_tool(() => {
     expect refusal(source)
       == "aiming: layout.json: \"types.footway.candela[0][1]\": must be from 0 to 1e12 candela\n"
@@ -350,7 +355,7 @@ test "a wrong table is named, even if no luminaire uses it" with scenarios {
 }
 
 test "if mirrored isn't true or false, the message has the type and the field" with scenarios {
-  source = json.encode(Layout.parse(high_street_half))
+  source = json.encode(layout_file.decode(high_street_half))
   with_tool(() => {
     expect refusal(source.replace(`"mirrored":true`, `"mirrored":"yes"`))
       == "aiming: layout.json: \"types.street.mirrored\": must be true or false\n"

@@ -1,17 +1,17 @@
-import json
 import system
+import ./pole_row { PoleRow }
 import ./samples { one_lamp }
 
 // Returns why the sample is refused once `from` is changed to `to`, or "" if it's accepted.
 fn refusal(from: Str, to: Str) -> Text {
-  _ = Layout.parse(one_lamp.replace(from, to)) catch e { return "{e}" }
+  _ = parse(one_lamp.replace(from, to)) catch e { return "{e}" }
   ""
 }
 
 test "a layout is read, and a rotation that's left out is 0" {
-  layout = Layout.parse(one_lamp)
+  layout = parse(one_lamp)
   expect layout.class.max_spacing == 3
-  expect layout.listed()
+  expect layout.listed
     == [Luminaire { type_name: "globe", x: 0.5, y: 1.5, height: 10, tilt: 0.0, rotation: 0.0 }]
 }
 
@@ -50,8 +50,8 @@ fn row_refusal(from: Str, to: Str) -> Text {
 }
 
 test "a row is read, and is level, unturned and not staggered unless it says so" {
-  layout = Layout.parse(one_lamp.replace(`"types"`, one_row + ` "types"`))
-  expect layout.pole_spacing == 30
+  layout = parse(one_lamp.replace(`"types"`, one_row + ` "types"`))
+  expect layout.poles?.spacing == 30
   expect layout.rows() == [
     PoleRow { type_name: "globe", y: 0.0, height: 8, tilt: 0.0, rotation: 0.0, staggered: false },
   ]
@@ -94,8 +94,8 @@ test "luminaires may be left out only if there are rows" {
 
 test "the length may be left out only if there are rows, and is then one pole spacing" {
   with_rows = one_lamp.replace(`"types"`, one_row + ` "types"`)
-  expect Layout.parse(with_rows).study_length() == 10
-  expect Layout.parse(with_rows.replace(`, "length": 10`, "")).study_length() == 30
+  expect parse(with_rows).study_length() == 10
+  expect parse(with_rows.replace(`, "length": 10`, "")).study_length() == 30
   expect refusal(`, "length": 10`, "") == `"road.length": is needed`
   expect refusal(`"length": 10`, `"length": null`) == `"road.length": is null`
 }
@@ -164,7 +164,7 @@ test "a type that's given twice is named" {
 test "a table is named in a file that starts with a byte-order mark" {
   source = "\u{feff}" + one_lamp.replace("[0, 90]", "[0, 85]")
   reason = {
-    _ = Layout.parse(source)
+    _ = parse(source)
     Text("")
   } catch e {
     "{e}"
