@@ -88,22 +88,33 @@ fn save_image(options: Options, grid: Grid, scale: Scale) {
   }
 }
 
+// The next two are what the claims mean by a layout's verdict and its report, and only claims call
+// them. They aren't spec functions, since a claim has to be able to suppose that they return.
+fn verdict_on(layout: Layout) -> Bool { Figures.of(Grid.compute(layout)).meets(layout.class) }
+
+fn report_on(layout: Layout) -> Text {
+  report.text(layout, Grid.compute(layout), Figures.of(Grid.compute(layout)))
+}
+
+// Whether a picture is of this layout, at this scale, and has a legend unless that was declined.
+spec fn shows(picture: Picture, layout: Layout, scale: Int, no_legend: Bool) -> Bool {
+  identical(picture.map.grid, Grid.compute(layout))
+    and picture.map.scale == scale
+    and (picture.legend is none) == no_legend
+}
+
 // Saves a layout's image, and prints its report below the preface. Returns whether the class is
 // met.
 fn publish(options: Options, layout: Layout, scale: Scale, preface: Str) -> Bool {
-  // The answer and the report are about this layout.
+  // The answer, the report and the image are all about this layout.
   claim if succeeds {
-    result == Figures.of(Grid.compute(layout)).meets(layout.class)
-      and io.printed()
-        == preface + report.text(layout, Grid.compute(layout), Figures.of(Grid.compute(layout)))
+    result == verdict_on(layout) and io.printed() == preface + report_on(layout)
   }
 
-  // So is the image, which has this scale, and a legend unless that was declined.
-  claim before Picture.write_ppm(picture, _) {
-    picture.map.scale == scale
-      and (picture.legend is none) == options.no_legend
-      and identical(picture.map.grid, Grid.compute(layout))
-  }
+  claim before Picture.write_ppm(picture, _) { shows(picture, layout, scale, options.no_legend) }
+
+  // There's no report without an image.
+  claim before io.with_stdout(_) { save_image returned _ }
 
   grid = Grid.compute(layout)
   save_image(options, grid, scale)
@@ -116,8 +127,34 @@ fn publish(options: Options, layout: Layout, scale: Scale, preface: Str) -> Bool
   figures.meets(layout.class)
 }
 
-// The design that's picked is published just as a layout with it written in would be.
-fn run_search(options: Options, layout: Layout) -> Bool {
+// Publishes the layout as it's written. Returns whether the class is met.
+fn run_alone(options: Options, layout: Layout) -> Bool {
+  // The answer, the image and all that's printed are about this layout.
+  claim if succeeds {
+    result == verdict_on(layout) and io.printed() == report_on(layout)
+  }
+
+  claim before Picture.write_ppm(picture, _) {
+    shows(picture, layout, options.scale.pixels, options.no_legend)
+  }
+
+  // No light is worked out for a job that's too large.
+  claim before Grid.compute(computed) {
+    any limits.check(checked, asked) returned _ {
+      identical(checked, computed) and asked == options.scale
+    }
+  }
+
+  scale = limits.check(layout, options.scale) catch e { fail Failure.bad_input("{e}") }
+  publish(options, layout, scale, preface: "")
+}
+
+// Returns the search that the options ask for, if this layout's study can settle it.
+fn plan_search(options: Options, layout: Layout) -> Search {
+  claim if succeeds {
+    identical(some(result), Search.of(layout, options.spacings, options.tilts))
+  }
+
   some(search) = Search.of(layout, options.spacings, options.tilts) else {
     option = if options.spacings is none { "--tilts" } else { "--spacings" }
     fail Failure.bad_input("{option} needs a layout with pole_rows")
@@ -127,71 +164,37 @@ fn run_search(options: Options, layout: Layout) -> Bool {
     check_study(layout, spacings) catch e { fail Failure.bad_input("{e}") }
   }
 
-  scale = limits.check_search(layout, search, options.scale) catch e {
-    fail Failure.bad_input("{e}")
-  }
-
-  outcome = search.run(layout)
-  publish(options, outcome.pick.written_into(layout), scale, report.search_summary(search, outcome))
+  search
 }
 
-// Returns whether the class is met.
-fn run(options: Options) -> Bool {
-  spec is_search = options.spacings is not none or options.tilts is not none
+// Publishes the design that's picked just as a layout with it written in would be. Returns whether
+// the class is met.
+fn run_search(options: Options, layout: Layout) -> Bool {
+  // It searches this layout, with the options' spacings and tilts.
+  claim before Search.run(search, searched) {
+    identical(searched, layout)
+      and identical(some(search), Search.of(layout, options.spacings, options.tilts))
+  }
 
-  // With no search, the answer and all that's printed are about the layout in the file that was
-  // named.
-  claim if succeeds and not is_search {
-    any read_layout(file) returned layout {
-      file == options.layout
-        and result == Figures.of(Grid.compute(layout)).meets(layout.class)
-        and io.printed()
-          == report.text(layout, Grid.compute(layout), Figures.of(Grid.compute(layout)))
+  // The class is met exactly if some design passes. The summary is followed by the pick's report.
+  claim if succeeds {
+    any Search.run(search, _) returned outcome {
+      picked = outcome.pick.written_into(layout)
+      result == (outcome.passing.size > 0)
+        and io.printed() == report.search_summary(search, outcome) + report_on(picked)
     }
   }
 
-  // A search is of that layout, with the options' spacings and tilts. It ends with the report on
-  // its pick as that would be run alone, and the class is met exactly if some design passes.
-  claim if succeeds and is_search {
-    any read_layout(file) returned layout {
-      any Search.run(search, searched) returned outcome {
-        file == options.layout
-          and identical(searched, layout)
-          and identical(some(search), Search.of(layout, options.spacings, options.tilts))
-          and result == (outcome.passing.size > 0)
-          and io.printed()
-            == report.search_summary(search, outcome) + report.text(
-              outcome.pick.written_into(layout),
-              Grid.compute(outcome.pick.written_into(layout)),
-              Figures.of(Grid.compute(outcome.pick.written_into(layout))),
-            )
-      }
-    }
-  }
-
-  // The image is of what's reported on. It always has the scale that was asked for, and a legend
-  // unless that was declined.
+  // The image is of the pick too.
   claim before Picture.write_ppm(picture, _) {
-    picture.map.scale == options.scale.pixels
-      and (picture.legend is none) == options.no_legend
-      and if is_search {
-        any Search.run(_, layout) returned outcome {
-          identical(picture.map.grid, Grid.compute(outcome.pick.written_into(layout)))
-        }
-      } else {
-        any read_layout(_) returned layout { identical(picture.map.grid, Grid.compute(layout)) }
-      }
+    any Search.run(_, _) returned outcome {
+      shows(picture, outcome.pick.written_into(layout), options.scale.pixels, options.no_legend)
+    }
   }
 
   // No light is worked out for a job that's too large.
-  claim before Grid.compute(layout) {
-    if is_search {
-      any limits.check_search(_, _, asked) returned _ { asked == options.scale }
-    } else {
-      any limits.check(checked, asked) returned _ {
-        identical(checked, layout) and asked == options.scale
-      }
-    }
+  claim before Grid.compute(_) {
+    any limits.check_search(_, _, asked) returned _ { asked == options.scale }
   }
 
   // A search of spacings never judges one, or chooses one, on less road than that.
@@ -206,16 +209,49 @@ fn run(options: Options) -> Bool {
     if options.spacings is not none and design.road.length is none { design.listed.size == 0 }
   }
 
-  // There's no report without an image.
-  claim before io.with_stdout(_) { save_image returned _ }
-
-  layout = read_layout(options.layout)
-  if options.spacings is not none or options.tilts is not none {
-    return run_search(options, layout)
+  search = plan_search(options, layout)
+  scale = limits.check_search(layout, search, options.scale) catch e {
+    fail Failure.bad_input("{e}")
   }
 
-  scale = limits.check(layout, options.scale) catch e { fail Failure.bad_input("{e}") }
-  publish(options, layout, scale, preface: "")
+  outcome = search.run(layout)
+  publish(options, outcome.pick.written_into(layout), scale, report.search_summary(search, outcome))
+}
+
+// Whether this layout was read from the file that the options name.
+spec fn was_read(layout: Layout, options: Options) -> Bool {
+  any read_layout(file) returned found { file == options.layout and identical(found, layout) }
+}
+
+// Returns whether the class is met.
+fn run(options: Options) -> Bool {
+  spec is_search = options.spacings is not none or options.tilts is not none
+
+  // The options choose one of the two jobs, which gets them and the layout that they name.
+  claim before run_alone(given, layout) {
+    not is_search and identical(given, options) and was_read(layout, options)
+  }
+
+  claim before run_search(given, layout) {
+    is_search and identical(given, options) and was_read(layout, options)
+  }
+
+  // That job runs once, and its answer is this one's.
+  claim run_alone.calls.size + run_search.calls.size <= 1
+  claim if succeeds { run_alone returned result or run_search returned result }
+
+  // Nothing else works out light, draws or prints, so the jobs' claims cover the whole run.
+  claim never uses Grid.compute except [run_alone, run_search]
+  claim never uses Picture.write_ppm except [publish]
+  claim never uses Stdout except [publish]
+  claim never uses publish except [run_alone, run_search]
+
+  layout = read_layout(options.layout)
+  if options.spacings is none and options.tilts is none {
+    run_alone(options, layout)
+  } else {
+    run_search(options, layout)
+  }
 }
 
 fn report_error(exit_code: u8, message: Str) -> u8 {
