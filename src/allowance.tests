@@ -2,10 +2,10 @@ import ./assessment { Figures }
 import ./bands
 import ./grid { Grid }
 import ./heat_map { HeatMap }
+import ./intensity_table { IntensityTable }
 import ./layout { Layout, LuxTarget, Poles }
 import ./layout_file
 import ./luminaire { Luminaire }
-import ./photometry { IntensityTable }
 import ./pole_row { PoleRow }
 import ./report
 import ./road { Metres, Road }

@@ -1,8 +1,8 @@
 import math { pi }
+import ./intensity_table { IntensityTable }
 import ./layout { Poles }
 import ./layout_file
 import ./luminaire { Luminaire }
-import ./photometry { IntensityTable }
 import ./pole_row { PoleRow }
 import ./road { Road }
 import ./samples { high_street_rows, one_lamp }
@@ -46,14 +46,15 @@ fn model_candela(kind: Kind, c: F64, gamma: F64) -> F64 {
 
 fn table_for(kind: Kind) -> IntensityTable {
   mirrored = kind is :mirrored
-  c_angles: List<photometry.CAngle> = if mirrored {
+  c_angles: List<intensity_table.CAngle> = if mirrored {
     [97.5, 135.0, 170.0, 205.0, 250.0]
   } else {
     [0.0, 40.0, 60.0, 100.0, 135.0, 180.0, 225.0, 270.0, 300.0, 325.0]
   }
 
-  gamma_angles: List<photometry.Gamma> = [0.0, 10.0, 55.0, 100.0, 180.0]
-  candela = c_angles.map(c => gamma_angles.map(g => photometry.Candela(model_candela(kind, c, g))))
+  gamma_angles: List<intensity_table.Gamma> = [0.0, 10.0, 55.0, 100.0, 180.0]
+  candela =
+    c_angles.map(c => gamma_angles.map(g => intensity_table.Candela(model_candela(kind, c, g))))
   IntensityTable { c_angles, gamma_angles, candela, mirrored }
 }
 

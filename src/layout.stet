@@ -1,6 +1,6 @@
 // All that's known about one road and its lighting. layout_file.stet reads it.
+import ./intensity_table { IntensityTable }
 import ./luminaire { Aimed, Luminaire }
-import ./photometry { IntensityTable }
 import ./pole_row { PoleRow }
 import ./road { Length, Road, rows_per_lane }
 

@@ -1,9 +1,9 @@
 // The layout file as it's written, and the checks that make a Layout of it.
 import json { Json }
+import ./intensity_table { IntensityTable }
 import ./layout { Layout, LightingClass, MaintenanceFactor, PoleRows, Poles }
 import ./layout_error { LayoutError }
 import ./luminaire { Luminaire }
-import ./photometry { IntensityTable }
 import ./road { Length, Road }
 
 pub data LayoutFile {

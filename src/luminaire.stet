@@ -2,7 +2,8 @@
 import json { Json }
 import vectors { Vec3, vec3 }
 import extra/space { Mat3 }
-import ./photometry { CAngle, Candela, IntensityTable }
+import ./intensity_table { CAngle, Candela, IntensityTable }
+import ./photometry
 import ./road { Length }
 
 pub type Lux = F64 where it >= 0.0
@@ -60,14 +61,18 @@ pub fn Aimed.illuminance(self, intensities: IntensityTable, x: F64, y: F64) -> L
   claim if @direction_to(x, y) is Direction { c, gamma } and gamma < 90.0 - 1e-9 {
     identical(
       F64(result),
-      light_on_road(intensities.intensity(c, gamma), @position.z, @ray_to(x, y).length()),
+      light_on_road(
+        photometry.intensity(intensities, c, gamma),
+        @position.z,
+        @ray_to(x, y).length(),
+      ),
     )
   }
 
   Direction { c, gamma } = @direction_to(x, y)
   if gamma >= 90.0 - horizontal_tolerance { return 0.0 }
 
-  light_on_road(intensities.intensity(c, gamma), @position.z, @ray_to(x, y).length())
+  light_on_road(photometry.intensity(intensities, c, gamma), @position.z, @ray_to(x, y).length())
 }
 
 // The inverse square law, times the cosine of the angle at which the light meets the road.

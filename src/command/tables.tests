@@ -1,11 +1,11 @@
 // Whole and mirrored intensity tables, as the real main uses or refuses them.
 import json { Json }
 import server/scenarios { CommandResult }
+import ../intensity_table { IntensityTable }
 import ../layout { LightingClass }
 import ../layout_file { LayoutFile }
 import ../luminaire { Luminaire, Tilt }
 import ../main { with_tool }
-import ../photometry { IntensityTable }
 import ../pole_row { PoleRow }
 import ../road { Road }
 import ../samples { high_street, high_street_half, high_street_rows }
