@@ -6,20 +6,26 @@ pub type DownwardGamma = F64 where 0.0 <= it <= 90.0
 // The two neighbouring entries on either side of an angle, and how far it is from one to the other.
 data Span { from: Size, to: Size, fraction: F64 }
 
-// Whether the direction is in the cell that runs from this plane and cone to the next of each.
-spec fn surrounds(lamp: IntensityTable, plane: Int, cone: Int, c: F64, gamma: F64) -> Bool {
-  0 <= plane < lamp.c_angles.size
-    and 0 <= cone < lamp.gamma_angles.size - 1
-    and lamp.c_angles[plane] <= c
-    and (plane == lamp.c_angles.size - 1 or c < lamp.c_angles[plane + 1])
-    and lamp.gamma_angles[cone] <= gamma <= lamp.gamma_angles[cone + 1]
-}
+// Whether a step in C is at most 45 degrees, but for the rounding of its two angles.
+spec fn is_small_step(degrees: F64) -> Bool { degrees <= 45.0 + 1e-13 }
 
-spec fn is_between_corners(lamp: IntensityTable, plane: Int, cone: Int, value: F64) -> Bool {
-  require 0 <= plane < lamp.c_angles.size, 0 <= cone < lamp.gamma_angles.size - 1
+// Whether these planes are the ones on either side of c, and are near enough to interpolate
+// between.
+spec fn are_planes_around(lamp: IntensityTable, from: Int, to: Int, c: F64) -> Bool {
+  require 0 <= from < lamp.c_angles.size, 0 <= to < lamp.c_angles.size
 
-  next = if plane == lamp.c_angles.size - 1 { 0 } else { plane + 1 }
-  is_between(lamp.candela[plane], lamp.candela[next], cone, value)
+  (low, high) = (F64(lamp.c_angles[from]), F64(lamp.c_angles[to]))
+  last = lamp.c_angles.size - 1
+  if to == from + 1 {
+    low <= c < high and is_small_step(high - low)
+  } else if lamp.mirrored {
+    // Beyond each end of the list, they're the end plane and its own reflection.
+    (from == 0 and to == 0 and c <= low and is_small_step(2.0 * (low - 90.0)))
+      or (from == last and to == last and low <= c and is_small_step(2.0 * (270.0 - low)))
+  } else {
+    // After the last plane comes the first again, at 360. One plane alone is the same all round.
+    from == last and to == 0 and low <= c and (last == 0 or is_small_step(360.0 - low))
+  }
 }
 
 // Whether the value is between the two rows' entries for this cone and the next.
@@ -31,47 +37,15 @@ spec fn is_between(first: [Candela], second: [Candela], cone: Int, value: F64) -
     and (value <= a or value <= b or value <= c or value <= d)
 }
 
-// Whether this plane and the next are at most 45 degrees apart, but for the rounding of their
-// angles.
-spec fn is_near_next(lamp: IntensityTable, plane: Int) -> Bool {
-  require 0 <= plane < lamp.c_angles.size
-
-  next = if plane == lamp.c_angles.size - 1 { 360.0 } else { F64(lamp.c_angles[plane + 1]) }
-  next - lamp.c_angles[plane] <= 45.0 + 1e-13
-}
-
-// Whether these planes of a mirrored table are the ones on either side of c, and at most 45 degrees
-// apart. Beyond each end of the list, they're the end plane and its own reflection.
-spec fn encloses_in_half(lamp: IntensityTable, from: Int, to: Int, c: F64) -> Bool {
-  require 0 <= from <= to < lamp.c_angles.size
-
-  (low, high) = (F64(lamp.c_angles[from]), F64(lamp.c_angles[to]))
-  if from == to {
-    (from == 0 and c <= low and 2.0 * (low - 90.0) <= 45.0 + 1e-13)
-      or (to == lamp.c_angles.size - 1 and high <= c and 2.0 * (270.0 - high) <= 45.0 + 1e-13)
-  } else {
-    to == from + 1 and low <= c <= high and high - low <= 45.0 + 1e-13
-  }
-}
-
 // Interpolates linearly in both angles.
 pub fn intensity(lamp: IntensityTable, c: CAngle, gamma: DownwardGamma) -> Candela {
-  claim if not lamp.mirrored {
-    any plane in 0..lamp.c_angles.size {
-      any cone in 0..lamp.gamma_angles.size - 1 {
-        surrounds(lamp, plane, cone, c, gamma)
-          and is_between_corners(lamp, plane, cone, result)
-          and (lamp.c_angles.size == 1 or is_near_next(lamp, plane))
-      }
-    }
-  }
-
-  // This is about the half that's given, and other_half_is_reflected covers the rest.
-  claim if lamp.mirrored and 90.0 <= c <= 270.0 {
+  // It lies between the four entries around its direction. For a mirrored table this is about the
+  // half that's given, and other_half_is_reflected covers the rest.
+  claim if not lamp.mirrored or 90.0 <= c <= 270.0 {
     any from in 0..lamp.c_angles.size {
-      any to in from..lamp.c_angles.size {
+      any to in 0..lamp.c_angles.size {
         any cone in 0..lamp.gamma_angles.size - 1 {
-          encloses_in_half(lamp, from, to, c)
+          are_planes_around(lamp, from, to, c)
             and lamp.gamma_angles[cone] <= gamma <= lamp.gamma_angles[cone + 1]
             and is_between(lamp.candela[from], lamp.candela[to], cone, result)
         }
@@ -86,25 +60,20 @@ pub fn intensity(lamp: IntensityTable, c: CAngle, gamma: DownwardGamma) -> Cande
     }
   }
 
-  planes = c_span(lamp, if lamp.mirrored { within_half(lamp, c) } else { c })
+  // None of a mirrored table's own angles is reflected.
+  prove every angle in lamp.c_angles {
+    if lamp.mirrored { 90.0 <= angle <= 270.0 }
+  }
+
+  planes = c_span(lamp, if lamp.mirrored { within_half(c) } else { c })
   cones = gamma_span(lamp, gamma)
   first = lamp.candela[planes.from]
   second = lamp.candela[planes.to]
-  candela = blend(
+  blend(
     blend(first[cones.from], first[cones.to], cones.fraction),
     blend(second[cones.from], second[cones.to], cones.fraction),
     planes.fraction,
   )
-
-  spec is_held = c < lamp.c_angles[0] or planes.from == lamp.c_angles.size - 1
-  spec to = if is_held { planes.from } else { planes.to }
-  prove if lamp.mirrored and 90.0 <= c <= 270.0 and is_held { planes.fraction == 0.0 }
-  prove if lamp.mirrored and 90.0 <= c <= 270.0 { encloses_in_half(lamp, planes.from, to, c) }
-  prove if lamp.mirrored and 90.0 <= c <= 270.0 {
-    is_between(lamp.candela[planes.from], lamp.candela[to], cones.from, candela)
-  }
-
-  candela
 }
 
 // Each direction outside the half that's given has the light of 180 minus C, taken round the
@@ -121,52 +90,38 @@ pub proof fn other_half_is_reflected(lamp: IntensityTable, c: CAngle, gamma: Dow
   }
 
   // Both directions are looked up at the same angle.
-  prove if c < 90.0 {
-    identical(within_half(lamp, c), within_half(lamp, 180.0 - c))
-  }
-
-  prove if c > 270.0 {
-    identical(within_half(lamp, c), within_half(lamp, 540.0 - c))
-  }
+  prove if c < 90.0 { identical(within_half(c), within_half(180.0 - c)) }
+  prove if c > 270.0 { identical(within_half(c), within_half(540.0 - c)) }
 }
 
-// Returns the angle, from a mirrored table's first to its last, that has the same light as c. The
-// direction is reflected, and not the table, so that the angles that were given are never rounded.
-fn within_half(lamp: IntensityTable, c: CAngle) -> CAngle {
-  require lamp.mirrored
+// Returns c or its reflection, whichever is from 90 to 270. The direction is reflected, and not the
+// table, so that the angles that were given are never rounded.
+fn within_half(c: CAngle) -> CAngle {
+  claim 90.0 <= result <= 270.0
+  claim if 90.0 <= c <= 270.0 { identical(result, c) }
 
-  claim every angle in lamp.c_angles {
-    if c == angle { result == c }
-  }
-
-  reflected = if c < 90.0 { 180.0 - c } else if c > 270.0 { 540.0 - c } else { F64(c) }
-
-  // The first and last rows hold as far as the mirror.
-  reflected.clamp(lamp.c_angles[0], lamp.c_angles[lamp.c_angles.size - 1])
+  if c < 90.0 { 180.0 - c } else if c > 270.0 { 540.0 - c } else { c }
 }
 
-// After the last plane comes the first one again, at 360 degrees.
 fn c_span(lamp: IntensityTable, c: CAngle) -> Span {
-  claim result.from < lamp.c_angles.size and lamp.c_angles[result.from] <= c
-  claim if result.from == lamp.c_angles.size - 1 {
-    result.to == 0
-  } else {
-    result.to == result.from + 1 and c < lamp.c_angles[result.to]
-  }
-
+  claim result.from < lamp.c_angles.size and result.to < lamp.c_angles.size
+  claim are_planes_around(lamp, result.from, result.to, c)
   claim every plane, angle in lamp.c_angles {
     if c == angle { result.from == plane and result.fraction == 0.0 }
   }
 
-  from = lamp.c_angles.partition_point(angle => angle <= c) - 1
-  if from + 1 < lamp.c_angles.size {
-    Span {
-      from,
-      to: from + 1,
-      fraction: fraction_between(lamp.c_angles[from], lamp.c_angles[from + 1], c),
-    }
+  angles = lamp.c_angles
+  last = angles.size - 1
+  to = angles.partition_point(angle => angle <= c)
+  if 0 < to <= last {
+    Span { from: to - 1, to, fraction: fraction_between(angles[to - 1], angles[to], c) }
+  } else if lamp.mirrored {
+    // The first and last rows hold as far as the mirror.
+    end = if to == 0 { 0 } else { last }
+    Span { from: end, to: end, fraction: 0.0 }
   } else {
-    Span { from, to: 0, fraction: fraction_between(lamp.c_angles[from], 360.0, c) }
+    // After the last plane comes the first one again, at 360 degrees.
+    Span { from: last, to: 0, fraction: fraction_between(angles[last], 360.0, c) }
   }
 }
 
