@@ -12,6 +12,7 @@ import ./limits { AskedScale }
 import ./picture { Picture }
 import ./report
 import ./search { Search, check_study }
+import ./search_summary
 import ./trials { Spacings, Tilts }
 
 // Draws the light that a layout of luminaires puts on a road, and reports whether it meets the
@@ -181,7 +182,7 @@ fn run_search(options: Options, layout: Layout) -> Bool {
     any Search.run(search, _) returned outcome {
       picked = outcome.pick.written_into(layout)
       result == (outcome.passing.size > 0)
-        and io.printed() == report.search_summary(search, outcome) + report_on(picked)
+        and io.printed() == search_summary.text(search, outcome) + report_on(picked)
     }
   }
 
@@ -215,7 +216,7 @@ fn run_search(options: Options, layout: Layout) -> Bool {
   }
 
   outcome = search.run(layout)
-  publish(options, outcome.pick.written_into(layout), scale, report.search_summary(search, outcome))
+  publish(options, outcome.pick.written_into(layout), scale, search_summary.text(search, outcome))
 }
 
 // Whether this layout was read from the file that the options name.
