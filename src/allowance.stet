@@ -24,17 +24,3 @@ pub proof fn more_light_is_no_further_short(value: F64, mark: F64) {
     }
   }
 }
-
-// Returns the number with the fewest digits that a figure reaches, from the figure itself upward.
-// So 4.999999999999999 gives 5.
-pub fn roundest_reached(figure: F64) -> F64 {
-  claim reaches(figure, result)
-
-  (digits, exponent) = figure.decimal_digits() else panic("a figure is finite")
-  for dropped in reverse 1..=17 {
-    rounded_up = F64.from_decimal(digits.ceil_div(10.pow(dropped)), exponent + dropped)
-    if reaches(figure, rounded_up) { return rounded_up }
-  }
-
-  figure
-}

@@ -25,16 +25,6 @@ test "darkness reaches 0, and nothing more" {
   expect not reaches(0.0, 5e-324)
 }
 
-test "a figure is raised to a round number only within the allowance" {
-  expect roundest_reached(4.999999999999999) == 5.0
-  expect roundest_reached(0.09999999999999999) == 0.1
-  expect roundest_reached(0.28999999999999987) == 0.29
-  expect roundest_reached(0.5) == 0.5
-  expect roundest_reached(0.0) == 0.0
-  expect roundest_reached(4.999999995) == 4.999999995
-  expect roundest_reached(0.5123456789123456) == 0.512345679
-}
-
 type Unit = Int where 1 <= it <= 60  // in decimetres
 type Percent = Int where 1 <= it <= 100
 type Lean = Int where -30 <= it <= 30

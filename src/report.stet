@@ -1,9 +1,10 @@
 // The report on one layout.
 import printf
-import ./allowance { reaches, roundest_reached }
+import ./allowance { reaches }
 import ./assessment { Comparison, Figures }
 import ./grid { Grid }
 import ./layout { Layout }
+import ./printed_figure { digits_of }
 import ./road { Length, metres }
 
 pub fn text(layout: Layout, grid: Grid, figures: Figures) -> Text {
@@ -86,25 +87,9 @@ fn describe_grid(layout: Layout, grid: Grid) -> List<Text> {
 fn comparison_line(comparison: Comparison) -> Text {
   claim judges(result, comparison.measure.label, reaches(comparison.value, comparison.target))
 
-  // With every digit of the target shown, and the figure rounded down to as many places, the two
-  // printed numbers always compare as the uncut ones do.
-  places = max(2, split_at_point(comparison.target).1.size)
+  (figure, target) = digits_of(comparison)
   unit = if comparison.measure.is_ratio { "   " } else { " lx" }
-  table_line(
-    comparison.measure.label,
-    rounded_down(figure_to_print(comparison), places) + unit,
-    rounded_down(comparison.target, places) + unit,
-    verdict(comparison.is_met()),
-  )
-}
-
-// Returns the figure with the allowance for rounding, before it's cut to its places.
-fn figure_to_print(comparison: Comparison) -> F64 {
-  claim (result >= comparison.target) == comparison.is_met()
-  claim reaches(comparison.value, result)
-
-  figure = roundest_reached(comparison.value)
-  if comparison.is_met() { max(figure, comparison.target) } else { figure }
+  table_line(comparison.measure.label, figure + unit, target + unit, verdict(comparison.is_met()))
 }
 
 fn table_line(label: Str, value: Str, target: Str, outcome: Str) -> Text {
@@ -116,16 +101,4 @@ fn table_line(label: Str, value: Str, target: Str, outcome: Str) -> Text {
 
 fn verdict(is_met: Bool) -> Str {
   if is_met { "met" } else { "NOT MET" }
-}
-
-// This cuts the digits, since arithmetic would round: 0.29 * 100.0 is just under 29.
-fn rounded_down(value: F64, places: Int) -> Text {
-  (whole, fraction) = split_at_point(value)
-  "{whole}.{fraction.first_bytes(places).pad_end(places, '0')}"
-}
-
-fn split_at_point(value: F64) -> (Text, Text) {
-  digits = value.without_exponent()
-  (whole, fraction) = digits.cut('.')
-  (whole, fraction else "")
 }

@@ -11,13 +11,6 @@ fn report_on(source: Str) -> Text {
   text(sample, points, Figures.of(points))
 }
 
-test "numbers are rounded down" {
-  expect rounded_down(0.29, 2) == "0.29"
-  expect rounded_down(0.3999999, 2) == "0.39"
-  expect rounded_down(20.0, 2) == "20.00"
-  expect rounded_down(1e-30, 2) == "0.00"
-}
-
 test "a target keeps all of its digits" {
   expect comparison_line(Comparison { measure: :overall_uniformity, value: 0.3339, target: 0.333 })
     == "Overall uniformity      0.333      0.333     met"
