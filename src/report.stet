@@ -5,7 +5,7 @@ import ./assessment { Comparison, Figures }
 import ./grid { Grid }
 import ./layout { Layout }
 import ./printed_figure { digits_of }
-import ./road { Length, metres }
+import ./road { metres }
 
 pub fn text(layout: Layout, grid: Grid, figures: Figures) -> Text {
   // The last word is on the class, which is met exactly when all four targets are.
@@ -49,7 +49,9 @@ fn lines_of(layout: Layout, grid: Grid, figures: Figures) -> List<Text> {
   )
   claim result[result.size - 1].ends_with(if figures.meets(class) { ": met" } else { ": NOT MET" })
 
-  var lines = describe_grid(layout, grid)
+  var lines = describe_rows(layout)
+  lines.push(describe_grid(layout, grid))
+  lines.append(describe_unstudied(layout))
   lines.push("")
   lines.push(table_line("", "Result   ", "Target   ", ""))
   lines.append(figures.compare(layout.class).map(comparison => comparison_line(comparison)))
@@ -59,26 +61,28 @@ fn lines_of(layout: Layout, grid: Grid, figures: Figures) -> List<Text> {
   lines
 }
 
-fn describe_grid(layout: Layout, grid: Grid) -> List<Text> {
+fn describe_rows(layout: Layout) -> List<Text> {
+  poles = layout.poles else return []
+  ["Luminaires in rows: {layout.luminaires_in_rows()}, spaced {metres(poles.spacing)} m"]
+}
+
+fn describe_grid(layout: Layout, grid: Grid) -> Text {
   columns = grid.column_count()
   spacing = (F64(layout.study_length()) / F64(columns)).to_fixed(3)
+  "Grid: {columns} points along the road, {spacing} m apart, by {grid.rows.size} across"
+}
+
+// Returns a line for each part of the road that the grid leaves out.
+fn describe_unstudied(layout: Layout) -> List<Text> {
   var lines = List<Text>()
-  if layout.poles is some(poles) {
-    lines.push(
-      "Luminaires in rows: {layout.luminaires_in_rows()}, spaced {metres(poles.spacing)} m"
-    )
-  }
-
-  lines.push("Grid: {columns} points along the road, {spacing} m apart, by {grid.rows.size} across")
-
   strip = layout.road.edge_strip()
   if strip > 0.0 {
     lines.push("Not studied: {strip} m at each edge, which is in no lane")
   }
 
-  if layout.poles is some(poles)
-      and Length.of(poles.spacing - layout.study_length()) is some(left_out) {
-    lines.push("Not studied: {metres(left_out)} m of each pole spacing")
+  length = layout.study_length()
+  if layout.poles is some(poles) and length < poles.spacing {
+    lines.push("Not studied: {metres(poles.spacing - length)} m of each pole spacing")
   }
 
   lines

@@ -2,7 +2,7 @@ import ./assessment { Measure }
 import ./layout { LuxTarget }
 import ./layout_file
 import ./luminaire { Lux }
-import ./road { Lanes, Metres }
+import ./road { Lanes, Length, Metres }
 import ./samples { high_street_rows, one_lamp }
 
 fn report_on(source: Str) -> Text {
@@ -100,7 +100,7 @@ test "what a study leaves out of each pole spacing is pointed out, to the millim
 
   var street = layout_file.parse(high_street_rows)
   street.road.length = Length(length)
-  expect describe_grid(street, Grid.compute(street))[2..]
+  expect describe_unstudied(street)
     == if left_out == "" { [] } else { ["Not studied: {left_out} m of each pole spacing"] }
 }
 
