@@ -12,7 +12,8 @@ test "README.md's examples print the reports that are shown there" with scenario
   page = readme.utf8() else panic("README.md is text")
   arguments = page.lines().filter_map(line => line.strip_prefix("    tmp/aiming ")).get(example)
     else panic("README.md shows a command")
-  stdout = page.split_text("```\n").get(2 * example + 1) else panic("README.md shows a report")
+  below = page.cut_text(arguments).1 else panic("the command is on the page")
+  stdout = below.split_text("```\n").get(1) else panic("README.md shows a report")
   with_tool(() => {
     write_file("examples/high-street.json", high_street)
     write_file("examples/high-street-rows.json", high_street_rows)
